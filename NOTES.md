@@ -1,0 +1,30 @@
+# Notes
+
+## Open questions
+The spec is a short brief. These are the choices that its owner should look at first.
+- **Is a payment in the history a fact or an attempt?** Taken as a fact: it counts in full, even if
+  it broke a limit or came from a stolen phone. Leave refused attempts out of the history.
+- **May a phone that was reported stolen still cut a limit?** Yes, since the spec makes no exception
+  for decreases. A thief can annoy the customer that way, but can't move money.
+- **Should a report also undo an increase that has matured?** It doesn't, since the spec voids only
+  pending requests. That includes one that matures at the very instant of the report.
+- **What earns trust?** Time alone, counted from a phone's first request or payment, and from the
+  first payment to a payee. So the customer's first phone starts as new too, and a payee keeps its
+  age even if the phone that first paid it is later reported stolen.
+
+## What must always hold
+1. Whatever I'm pressured into asking for, no limit of mine rises before its full wait is over.
+2. When I cut a limit, it's cut at once, and no increase that was waiting comes later.
+3. Once I report a phone stolen, nothing that it was waiting for arrives, and it can't pay or raise
+   a limit.
+4. What I'm told is left is right to the cent: that much may go, and one cent more may not.
+5. A payment may go only if it fits every limit, and I'm told the one that leaves the least.
+6. A new phone or payee is held to the bank's trust steps until its time has passed.
+
+## Other rules
+- A limit has at most one pending increase. Asking for another replaces it and starts the wait
+  again, even if the new amount is the same or smaller.
+- Asking for the amount that's already in force counts as a decrease, so it cancels what's pending.
+- An increase is in force from the exact instant that its wait ends. A wait is elapsed time, so
+  clock changes don't shorten it.
+- A cancellation with nothing pending does nothing.
