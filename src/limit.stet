@@ -38,6 +38,17 @@ pub spec fn Limit.stays_at(self, amount: Money, start: Moment) -> Bool {
   }
 }
 
+// The limit is `amount` until the request has waited in full, and then it's what was asked for.
+pub spec fn Limit.rises_from(self, amount: Money, request: Request) -> Bool {
+  every time: Moment {
+    if time - request.at < @wait {
+      @amount(time) == amount and @pending(time) == request
+    } else {
+      @amount(time) == request.amount and @pending(time) is none
+    }
+  }
+}
+
 // For a full wait from `start`, the limit is never above what `earlier` would have been.
 pub spec fn Limit.cools_off(self, earlier: Limit, start: Moment) -> Bool {
   @wait == earlier.wait and every time: Moment {
@@ -50,15 +61,7 @@ pub fn Limit.request(edit self, request: Request) {
 
   claim @cools_off(old self, request.at)
   claim if request.amount <= before { @stays_at(request.amount, request.at) }
-  claim if request.amount > before {
-    every time: Moment {
-      if time - request.at < @wait {
-        @amount(time) == before and @pending(time) == request
-      } else {
-        @amount(time) == request.amount and @pending(time) is none
-      }
-    }
-  }
+  claim if request.amount > before { @rises_from(before, request) }
 
   @cancel(request.at)
   if request.amount > @base { @increase = request } else { @base = request.amount }
@@ -70,4 +73,9 @@ pub fn Limit.cancel(edit self, at: Moment) {
   claim @stays_at((old self).amount(at), at)
 
   self = Limit { wait: @wait, base: @amount(at), increase: none }
+}
+
+// Drops the pending increase if it came from this phone.
+pub fn Limit.void(edit self, phone: Phone, at: Moment) {
+  if @pending(at) is some(request) and request.phone == phone { @cancel(at) }
 }

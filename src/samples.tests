@@ -1,7 +1,12 @@
 // Values that several modules' tests share.
 import time
 import tzdata
+import ./account { Account, Event }
+import ./basics { Amount, Money, Payee, Phone }
 import ./calendar { Calendar, Night }
+import ./limit { Request }
+import ./policy { Kind, PerKind, Policy, Terms }
+import ./spending { Payment }
 
 // Reads a time such as "2027-01-07T12:00", at São Paulo's usual offset.
 pub fn local(text: Str) -> Moment { time.parse("{text}:00-03:00") else panic("not a time") }
@@ -15,4 +20,30 @@ pub fn sao_paulo(night_from: Int = 20, night_until: Int = 6) -> Calendar {
 
 fn on_the_hour(hour: Int) -> time.TimeOfDay {
   time.TimeOfDay.of(hour, 0, 0) else panic("not an hour")
+}
+
+pub fn bank_policy() -> Policy {
+  Policy {
+    calendar: sao_paulo(),
+    limits: PerKind {
+      single: Terms { start: 3000, wait: 24h },
+      daily: Terms { start: 5000, wait: 24h },
+      nightly: Terms { start: 1000, wait: 48h },
+      monthly: Terms { start: 20_000, wait: 24h },
+    },
+  }
+}
+
+pub fn account_after(events: [Event], policy: Policy = bank_policy()) -> Account {
+  var account = Account(policy)
+  for event in events { account.record(event) }
+  account
+}
+
+pub fn asks(at: Str, kind: Kind, amount: Money, phone: Phone = "mine") -> Event {
+  :request(kind, Request { at: local(at), amount, phone })
+}
+
+pub fn pays(at: Str, amount: Amount, phone: Phone = "mine", payee: Payee = "ana") -> Event {
+  :payment(Payment { at: local(at), amount, phone, payee })
 }

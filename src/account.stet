@@ -1,0 +1,151 @@
+// One customer's limits and spending, built up by recording their history in order.
+import ./basics { Money, Phone }
+import ./limit { Limit, Request }
+import ./policy { Kind, PerKind, Policy, Terms }
+import ./spending { Bucket, Payment, Spending, falls_in }
+
+pub type Event =
+  | request(Kind, Request)
+  | cancellation(Kind, at: Moment)
+  | payment(Payment)  // One that was made. It counts even if it shouldn't have been.
+  | stolen(Phone, at: Moment)
+
+pub fn Event.at(self) -> Moment {
+  match self {
+    :request(_, request) => request.at
+    :payment(payment) => payment.at
+    :cancellation(_, at) | :stolen(_, at) => at
+  }
+}
+
+// Time can't go back: a backdated request would skip its wait, and a backdated question would be
+// answered from changes that came after it.
+pub type Problem = before_last_event | total_too_large
+
+pub type Account {
+  pub readonly policy: Policy,
+  pub readonly last_event_at: Moment? = none,
+  limits: PerKind<Limit>,
+  spending: Spending = Spending(),
+  stolen: Set<Phone> = Set(),
+}
+  claim every kind: Kind { @limits.of(kind).wait == @policy.limits.of(kind).wait }
+
+pub fn Account.new(take policy: Policy) -> Account {
+  claim identical(result.policy, old policy) and result.last_event_at is none
+  claim every kind: Kind, time: Moment {
+    result.limits.of(kind).amount(time) == result.policy.limits.of(kind).start
+  }
+
+  claim every bucket: Bucket { result.spending.spent(bucket) == 0 }
+  claim result.stolen.is_empty()
+
+  limits = PerKind {
+    single: starting_limit(policy.limits.single),
+    daily: starting_limit(policy.limits.daily),
+    nightly: starting_limit(policy.limits.nightly),
+    monthly: starting_limit(policy.limits.monthly),
+  }
+
+  Account { policy, limits }
+}
+
+fn starting_limit(terms: Terms) -> Limit { Limit(terms.start, terms.wait) }
+
+fn Account.is_past(self, time: Moment) -> Bool { @last_event_at is some(last) and time < last }
+
+// Returns the amount of a limit that's in force.
+pub fn Account.limit(self, kind: Kind, now: Moment) -> Money {
+  if @is_past(now) { fail Problem.before_last_event }
+  @limits.of(kind).amount(now)
+}
+
+// Adds the next event of the history. Events at the same instant apply in the order given.
+pub fn Account.record(edit self, event: Event) {
+  spec was = old self
+
+  claim fails
+    == (was.is_past(event.at())
+      or event is :payment(payment)
+        and was.spending.total.units + payment.amount.units > Int.max_value())
+  claim if fails { identical(self, was) }
+  claim if succeeds { @last_event_at == event.at() }
+  claim identical(@policy, was.policy)
+
+  // Whatever the event is, it raises no limit for a full wait.
+  claim every kind: Kind { @limits.of(kind).cools_off(was.limits.of(kind), event.at()) }
+
+  claim if succeeds {
+    every kind: Kind { @obeys(event, was, kind) }
+  }
+
+  // Only payments use up a limit, and nothing gives any of it back.
+  claim if succeeds {
+    every bucket: Bucket {
+      @spending.spent(bucket).units
+        == was.spending.spent(bucket).units + cents_in(bucket, event, was.policy)
+    }
+  }
+
+  // A phone is stolen from its report on, and for good.
+  claim if succeeds {
+    every phone: Phone {
+      @stolen.has(phone) == (was.stolen.has(phone) or event is :stolen(named, _) and named == phone)
+    }
+  }
+
+  if @is_past(event.at()) { fail Problem.before_last_event }
+
+  match event {
+    :request(kind, request) => @request(kind, request)
+    :cancellation(kind, at) => @limits.of(kind).cancel(at)
+    :payment(payment) => @pay(payment)
+    :stolen(phone, at) => @report_stolen(phone, at)
+  }
+
+  @last_event_at = event.at()
+}
+
+// Says what each event has to do to each limit.
+spec fn Account.obeys(self, event: Event, was: Account, kind: Kind) -> Bool {
+  before = was.limits.of(kind)
+  after = @limits.of(kind)
+  in_force = before.amount(event.at())
+  match event {
+    :request(named, request) if named == kind and request.amount <= in_force =>
+      after.stays_at(request.amount, request.at)
+    :request(named, request) if named == kind and not was.stolen.has(request.phone) =>
+      after.rises_from(in_force, request)
+    :cancellation(named, at) if named == kind => after.stays_at(in_force, at)
+    :stolen(phone, at) if before.pending(at) is some(request) and request.phone == phone =>
+      after.stays_at(in_force, at)
+    else => every time: Moment {
+      after.amount(time) == before.amount(time) and after.pending(time) == before.pending(time)
+    }
+  }
+}
+
+spec fn cents_in(bucket: Bucket, event: Event, policy: Policy) -> Int {
+  :payment(payment) = event else return 0
+  periods = policy.calendar.periods(payment.at)
+  if falls_in(bucket, payment, periods) { payment.amount.units } else { 0 }
+}
+
+fn Account.request(edit self, kind: Kind, request: Request) {
+  edit limit = @limits.of(kind)
+  if @stolen.has(request.phone) and request.amount > limit.amount(request.at) { return }
+  limit.request(request)
+}
+
+fn Account.pay(edit self, payment: Payment) {
+  periods = @policy.calendar.periods(payment.at)
+  @spending.add(payment, periods) catch _ { fail Problem.total_too_large }
+}
+
+fn Account.report_stolen(edit self, phone: Phone, at: Moment) {
+  @stolen.add(phone)
+  @limits.single.void(phone, at)
+  @limits.daily.void(phone, at)
+  @limits.nightly.void(phone, at)
+  @limits.monthly.void(phone, at)
+}

@@ -1,0 +1,53 @@
+import ./samples { account_after, asks, local, pays }
+
+test "each limit has its own wait" {
+  account = account_after([
+    asks("2027-01-07T12:00", :daily, 9000),
+    asks("2027-01-07T12:00", :nightly, 9000),
+  ])
+  expect account.limit(:daily, local("2027-01-08T12:00")) == 9000
+  expect account.limit(:nightly, local("2027-01-08T12:00")) == 1000
+  expect account.limit(:nightly, local("2027-01-09T12:00")) == 9000
+}
+
+test "a cut or a cancellation leaves other limits' increases waiting" {
+  account = account_after([
+    asks("2027-01-07T12:00", :single, 9000),
+    asks("2027-01-07T12:00", :daily, 9000),
+    asks("2027-01-07T12:00", :monthly, 90_000),
+    asks("2027-01-07T13:00", :single, 10),
+    :cancellation(:daily, local("2027-01-07T13:00")),
+  ])
+  later = local("2027-02-01T12:00")
+  expect Kind.all.map(kind => account.limit(kind, later)) == [10, 5000, 1000, 90_000]
+}
+
+test "a report voids what's pending from that phone, and nothing else" {
+  account = account_after([
+    asks("2027-01-06T12:00", :single, 9000, "taken"),
+    asks("2027-01-07T12:00", :daily, 9000, "taken"),
+    asks("2027-01-07T12:00", :nightly, 9000, "taken"),
+    asks("2027-01-07T12:00", :monthly, 90_000, "mine"),
+    :stolen("taken", local("2027-01-07T13:00")),
+  ])
+  later = local("2027-02-01T12:00")
+  expect Kind.all.map(kind => account.limit(kind, later)) == [9000, 5000, 1000, 90_000]
+}
+
+test "a stolen phone can cut a limit, but can't raise one or displace another's increase" {
+  account = account_after([
+    :stolen("taken", local("2027-01-07T12:00")),
+    asks("2027-01-07T12:00", :daily, 6000, "mine"),
+    asks("2027-01-07T13:00", :daily, 9000, "taken"),
+    asks("2027-01-07T13:00", :nightly, 50, "taken"),
+  ])
+  expect account.limit(:daily, local("2027-02-01T12:00")) == 6000
+  expect account.limit(:nightly, local("2027-01-07T13:00")) == 50
+}
+
+test "time can't go back" {
+  var account = account_after([pays("2027-01-07T12:00", 10)])
+  expect account.record(asks("2027-01-01T12:00", :daily, 9000)) fails :before_last_event
+  expect account.limit(:daily, local("2027-01-07T11:59")) fails :before_last_event
+  expect account.limit(:daily, local("2027-02-01T12:00")) == 5000
+}
