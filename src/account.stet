@@ -106,6 +106,46 @@ pub fn Account.record(edit self, event: Event) {
   @last_event_at = event.at()
 }
 
+// The event at this index couldn't be recorded. Those before it were.
+pub data BadEvent { index: Int, problem: Problem }
+
+pub fn Account.replay(edit self, events: [Event]) {
+  // No sequence of events makes an increase arrive before its full wait.
+  claim if succeeds { @has_waited(old self, events) }
+
+  // What's used of each limit is exactly the sum of the payments that fall under it.
+  claim if succeeds { @has_counted(old self, events) }
+
+  spec was = self
+  for index, event in events {
+    invariant identical(@policy, was.policy)
+    invariant @has_waited(was, events[..index])
+    invariant @has_counted(was, events[..index])
+
+    @record(event) catch problem { fail BadEvent { index, problem } }
+  }
+}
+
+// A limit is higher than it would have been only if that much was asked for a full wait ago.
+spec fn Account.has_waited(self, was: Account, events: [Event]) -> Bool {
+  every kind: Kind, time: Moment {
+    amount = @limits.of(kind).amount(time)
+    @is_past(time) or amount <= was.limits.of(kind).amount(time) or any event in events {
+      event is :request(named, request)
+        and named == kind
+        and request.amount >= amount
+        and time - request.at >= was.policy.limits.of(kind).wait
+    }
+  }
+}
+
+spec fn Account.has_counted(self, was: Account, events: [Event]) -> Bool {
+  every bucket: Bucket {
+    @spending.spent(bucket).units
+      == was.spending.spent(bucket).units + events.sum(event => cents_in(bucket, event, was.policy))
+  }
+}
+
 // Says what each event has to do to each limit.
 spec fn Account.obeys(self, event: Event, was: Account, kind: Kind) -> Bool {
   before = was.limits.of(kind)

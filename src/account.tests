@@ -51,3 +51,12 @@ test "time can't go back" {
   expect account.limit(:daily, local("2027-01-07T11:59")) fails :before_last_event
   expect account.limit(:daily, local("2027-02-01T12:00")) == 5000
 }
+
+test "a replay names the event that it stops at" {
+  events = [
+    pays("2027-01-07T12:00", 10),
+    pays("2027-01-07T12:00", 10),
+    pays("2027-01-07T11:00", 10),
+  ]
+  expect account_after(events) fails BadEvent { index: 2, problem: :before_last_event }
+}

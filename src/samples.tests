@@ -36,7 +36,7 @@ pub fn bank_policy() -> Policy {
 
 pub fn account_after(events: [Event], policy: Policy = bank_policy()) -> Account {
   var account = Account(policy)
-  for event in events { account.record(event) }
+  account.replay(events)
   account
 }
 
