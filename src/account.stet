@@ -1,6 +1,6 @@
 // One customer's limits and spending, built up by recording their history in order.
 import ./basics { Money, Phone }
-import ./limit { Limit, Request }
+import ./limit { Change, Limit, Request }
 import ./policy { Kind, PerKind, Policy, Terms }
 import ./spending { Bucket, Payment, Spending, falls_in }
 
@@ -58,6 +58,12 @@ fn Account.is_past(self, time: Moment) -> Bool { @last_event_at is some(last) an
 pub fn Account.limit(self, kind: Kind, now: Moment) -> Money {
   if @is_past(now) { fail Problem.before_last_event }
   @limits.of(kind).amount(now)
+}
+
+// Returns every request to change a limit, in order, with what has become of it.
+pub fn Account.changes(self, kind: Kind, now: Moment) -> List<Change> {
+  if @is_past(now) { fail Problem.before_last_event }
+  @limits.of(kind).changes(now)
 }
 
 // Adds the next event of the history. Events at the same instant apply in the order given.
@@ -173,7 +179,10 @@ spec fn cents_in(bucket: Bucket, event: Event, policy: Policy) -> Int {
 
 fn Account.request(edit self, kind: Kind, request: Request) {
   edit limit = @limits.of(kind)
-  if @stolen.has(request.phone) and request.amount > limit.amount(request.at) { return }
+  if @stolen.has(request.phone) and request.amount > limit.amount(request.at) {
+    return limit.refuse(request)
+  }
+
   limit.request(request)
 }
 

@@ -60,3 +60,31 @@ test "a replay names the event that it stops at" {
   ]
   expect account_after(events) fails BadEvent { index: 2, problem: :before_last_event }
 }
+
+test "each request is listed with what became of it" {
+  account = account_after([
+    asks("2027-01-01T10:00", :daily, 6000),
+    asks("2027-01-03T10:00", :daily, 7000),
+    asks("2027-01-03T11:00", :daily, 8000),
+    asks("2027-01-03T12:00", :daily, 500),
+    asks("2027-01-03T13:00", :daily, 9000, "taken"),
+    :stolen("taken", local("2027-01-03T14:00")),
+    asks("2027-01-03T15:00", :daily, 600),
+    asks("2027-01-03T16:00", :daily, 9000, "taken"),
+    :cancellation(:daily, local("2027-01-03T17:00")),
+    asks("2027-01-03T18:00", :daily, 700),
+  ])
+  due = local("2027-01-04T18:00")
+  expect account.changes(:daily, due - 1us).map(change => change.fate) == [
+    :matured(local("2027-01-02T10:00")),
+    :replaced(local("2027-01-03T11:00")),
+    :canceled(local("2027-01-03T12:00")),
+    :applied,
+    :voided(local("2027-01-03T14:00")),
+    :canceled(local("2027-01-03T17:00")),
+    :refused,
+    :pending(due),
+  ]
+  expect account.changes(:daily, due).last()?.fate == :matured(due)
+  expect account.changes(:nightly, due).is_empty()
+}

@@ -5,8 +5,21 @@ import ./basics { Money, Phone, Wait }
 
 pub data Request { at: Moment, amount: Money, phone: Phone }
 
-// `increase` is the latest one asked for. It may have matured since `base` was set.
-pub type Limit { pub readonly wait: Wait, base: Money, increase: Request? }
+// What became of a request, and when.
+pub type Fate =
+  | applied  // It wasn't an increase, so it took effect at once.
+  | refused  // It was an increase from a phone that had been reported stolen.
+  | pending(due: Moment)
+  | matured(at: Moment)
+  | canceled(at: Moment)  // By a cancellation or a decrease.
+  | replaced(at: Moment)  // By another increase.
+  | voided(at: Moment)    // By a report that its phone was stolen.
+
+pub data Change { request: Request, fate: Fate }
+
+// `increase` is the latest one asked for. It may have matured since `base` was set, but it's the
+// one entry in `log` that's marked as pending. The log is only for reports.
+pub type Limit { pub readonly wait: Wait, base: Money, increase: Request?, log: List<Change> }
   claim if @increase is some(request) { request.amount > @base }
 
 pub fn Limit.new(amount: Money, wait: Wait) -> Limit {
@@ -15,7 +28,7 @@ pub fn Limit.new(amount: Money, wait: Wait) -> Limit {
     result.amount(time) == amount and result.pending(time) is none
   }
 
-  Limit { wait, base: amount, increase: none }
+  Limit { wait, base: amount, increase: none, log: [] }
 }
 
 // Returns the amount in force. `now` mustn't be earlier than the last change.
@@ -26,6 +39,14 @@ pub fn Limit.amount(self, now: Moment) -> Money {
 // Returns the increase that's still waiting, if there is one.
 pub fn Limit.pending(self, now: Moment) -> Request? {
   if @increase is some(request) and not @has_matured(request, now) { request } else { none }
+}
+
+// Returns every request so far, in order, with what has become of it.
+pub fn Limit.changes(self, now: Moment) -> List<Change> {
+  @log.map(change => match change.fate {
+    :pending(due) if @has_matured(change.request, now) => Change { ..change, fate: :matured(due) }
+    else => change
+  })
 }
 
 // This subtracts, because a difference of times is exact and a sum may be clamped.
@@ -63,19 +84,40 @@ pub fn Limit.request(edit self, request: Request) {
   claim if request.amount <= before { @stays_at(request.amount, request.at) }
   claim if request.amount > before { @rises_from(before, request) }
 
-  @cancel(request.at)
-  if request.amount > @base { @increase = request } else { @base = request.amount }
+  if request.amount > @amount(request.at) {
+    @settle(request.at, :replaced(request.at))
+    @increase = request
+    @log.push(Change { request, fate: :pending(request.at + @wait) })
+  } else {
+    @cancel(request.at)
+    @base = request.amount
+    @log.push(Change { request, fate: :applied })
+  }
 }
+
+// Notes a request in the log, and changes nothing else.
+pub fn Limit.refuse(edit self, request: Request) { @log.push(Change { request, fate: :refused }) }
 
 // Drops the pending increase. One that has matured stays in force.
 pub fn Limit.cancel(edit self, at: Moment) {
   claim @cools_off(old self, at)
   claim @stays_at((old self).amount(at), at)
 
-  self = Limit { wait: @wait, base: @amount(at), increase: none }
+  @settle(at, :canceled(at))
 }
 
 // Drops the pending increase if it came from this phone.
 pub fn Limit.void(edit self, phone: Phone, at: Moment) {
-  if @pending(at) is some(request) and request.phone == phone { @cancel(at) }
+  if @pending(at) is some(request) and request.phone == phone { @settle(at, :voided(at)) }
+}
+
+// Makes the latest increase final: it stays if it has matured, and otherwise ends with this fate.
+fn Limit.settle(edit self, at: Moment, if_pending: Fate) {
+  request = @increase else return
+  fate: Fate = if @has_matured(request, at) { :matured(request.at + @wait) } else { if_pending }
+  edit entry =
+    @log.last_where(change => change.fate is :pending(_)) else panic("each increase is logged")
+  entry.fate = fate
+  @base = @amount(at)
+  @increase = none
 }
