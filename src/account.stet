@@ -1,5 +1,8 @@
 // One customer's limits and spending, built up by recording their history in order.
+part checking
+
 import ./basics { Money, Phone }
+import ./decision { Allowance, Decision, decide }
 import ./limit { Change, Limit, Request }
 import ./policy { Kind, PerKind, Policy, Terms }
 import ./spending { Bucket, Payment, Spending, falls_in }

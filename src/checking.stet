@@ -1,0 +1,69 @@
+// How much of each limit is left, and whether a payment may go.
+part of account
+
+// Returns a limit and how much of it is used. By day, the nightly one is that of the coming night.
+pub fn Account.allowance(self, kind: Kind, now: Moment) -> Allowance {
+  claim fails == @is_past(now)
+  claim if succeeds { result.limit == @limits.of(kind).amount(now) }
+
+  limit = @limit(kind, now)
+  periods = @policy.calendar.periods(now)
+  used: Money = match kind {
+    :single => 0
+    :daily => @spending.spent(:day(periods.day))
+    :nightly => if periods.night is some(night) { @spending.spent(:night(night)) } else { 0 }
+    :monthly => @spending.spent(:month(periods.month))
+  }
+
+  Allowance { rule: :customer(kind), limit, used }
+}
+
+// Says whether a payment may go, and which limit binds. It reserves nothing, so record a payment
+// that goes before you check the next.
+pub fn Account.check(self, payment: Payment) -> Decision {
+  claim fails == @is_past(payment.at)
+  claim if succeeds { result.may_go == @has_room(payment, payment.amount.units) }
+
+  // What's said to be left is exact: any amount up to it would go, and none above it.
+  claim if succeeds {
+    every cents: Int {
+      if cents > 0 {
+        @has_room(payment, cents) == (cents <= result.binding.remaining().units)
+      }
+    }
+  }
+
+  claim if succeeds and @stolen.has(payment.phone) { not result.may_go }
+
+  var allowances = List<Allowance>()
+  if @stolen.has(payment.phone) {
+    allowances.push(Allowance { rule: :stolen_phone, limit: 0, used: 0 })
+  }
+
+  allowances.push(@allowance(:single, payment.at))
+  allowances.push(@allowance(:daily, payment.at))
+  if @policy.calendar.periods(payment.at).night is not none {
+    allowances.push(@allowance(:nightly, payment.at))
+  }
+
+  allowances.push(@allowance(:monthly, payment.at))
+
+  decide(payment.amount, allowances)
+}
+
+// Paying this many cents, at that time, from that phone and to that payee, would break no rule.
+spec fn Account.has_room(self, payment: Payment, cents: Int) -> Bool {
+  now = payment.at
+  periods = @policy.calendar.periods(now)
+  not @stolen.has(payment.phone)
+    and cents <= @limits.single.amount(now).units
+    and @total_with(cents, :day(periods.day)) <= @limits.daily.amount(now).units
+    and @total_with(cents, :month(periods.month)) <= @limits.monthly.amount(now).units
+    and if periods.night is some(night) {
+      @total_with(cents, :night(night)) <= @limits.nightly.amount(now).units
+    }
+}
+
+spec fn Account.total_with(self, cents: Int, bucket: Bucket) -> Int {
+  @spending.spent(bucket).units + cents
+}
