@@ -1,11 +1,12 @@
 // One customer's limits and spending, built up by recording their history in order.
 part checking
 
-import ./basics { Money, Phone }
+import ./basics { Money, Payee, Phone }
 import ./decision { Allowance, Decision, decide }
 import ./limit { Change, Limit, Request }
 import ./policy { Kind, PerKind, Policy, Terms }
 import ./spending { Bucket, Payment, Spending, falls_in }
+import ./trust { Step, caps_at }
 
 pub type Event =
   | request(Kind, Request)
@@ -31,6 +32,8 @@ pub type Account {
   limits: PerKind<Limit>,
   spending: Spending = Spending(),
   stolen: Set<Phone> = Set(),
+  first_used: Map<Phone, Moment> = Map(),
+  first_paid: Map<Payee, Moment> = Map(),
 }
   claim every kind: Kind { @limits.of(kind).wait == @policy.limits.of(kind).wait }
 
@@ -41,7 +44,7 @@ pub fn Account.new(take policy: Policy) -> Account {
   }
 
   claim every bucket: Bucket { result.spending.spent(bucket) == 0 }
-  claim result.stolen.is_empty()
+  claim result.stolen.is_empty() and result.first_used.is_empty() and result.first_paid.is_empty()
 
   limits = PerKind {
     single: starting_limit(policy.limits.single),
@@ -102,6 +105,8 @@ pub fn Account.record(edit self, event: Event) {
       @stolen.has(phone) == (was.stolen.has(phone) or event is :stolen(named, _) and named == phone)
     }
   }
+
+  claim if succeeds { @dates_newcomers(event, was) }
 
   if @is_past(event.at()) { fail Problem.before_last_event }
 
@@ -174,6 +179,32 @@ spec fn Account.obeys(self, event: Event, was: Account, kind: Kind) -> Bool {
   }
 }
 
+// A phone is known from its first request or payment, and a payee from the first payment to it.
+spec fn Account.dates_newcomers(self, event: Event, was: Account) -> Bool {
+  phones = every phone: Phone {
+    is_used = (event is :request(_, request) and request.phone == phone)
+      or (event is :payment(payment) and payment.phone == phone)
+    @first_used.get(phone)
+      == if is_used and not was.first_used.has(phone) {
+        event.at()
+      } else {
+        was.first_used.get(phone)
+      }
+  }
+
+  payees = every payee: Payee {
+    is_paid = event is :payment(payment) and payment.payee == payee
+    @first_paid.get(payee)
+      == if is_paid and not was.first_paid.has(payee) {
+        event.at()
+      } else {
+        was.first_paid.get(payee)
+      }
+  }
+
+  phones and payees
+}
+
 spec fn cents_in(bucket: Bucket, event: Event, policy: Policy) -> Int {
   :payment(payment) = event else return 0
   periods = policy.calendar.periods(payment.at)
@@ -181,6 +212,7 @@ spec fn cents_in(bucket: Bucket, event: Event, policy: Policy) -> Int {
 }
 
 fn Account.request(edit self, kind: Kind, request: Request) {
+  _ = @first_used.get_or_insert(request.phone, request.at)
   edit limit = @limits.of(kind)
   if @stolen.has(request.phone) and request.amount > limit.amount(request.at) {
     return limit.refuse(request)
@@ -192,6 +224,8 @@ fn Account.request(edit self, kind: Kind, request: Request) {
 fn Account.pay(edit self, payment: Payment) {
   periods = @policy.calendar.periods(payment.at)
   @spending.add(payment, periods) catch _ { fail Problem.total_too_large }
+  _ = @first_used.get_or_insert(payment.phone, payment.at)
+  _ = @first_paid.get_or_insert(payment.payee, payment.at)
 }
 
 fn Account.report_stolen(edit self, phone: Phone, at: Moment) {

@@ -35,6 +35,7 @@ pub fn Account.check(self, payment: Payment) -> Decision {
 
   claim if succeeds and @stolen.has(payment.phone) { not result.may_go }
 
+  periods = @policy.calendar.periods(payment.at)
   var allowances = List<Allowance>()
   if @stolen.has(payment.phone) {
     allowances.push(Allowance { rule: :stolen_phone, limit: 0, used: 0 })
@@ -42,26 +43,50 @@ pub fn Account.check(self, payment: Payment) -> Decision {
 
   allowances.push(@allowance(:single, payment.at))
   allowances.push(@allowance(:daily, payment.at))
-  if @policy.calendar.periods(payment.at).night is not none {
-    allowances.push(@allowance(:nightly, payment.at))
-  }
+  if periods.night is not none { allowances.push(@allowance(:nightly, payment.at)) }
 
   allowances.push(@allowance(:monthly, payment.at))
 
+  if caps_at(@policy.new_phone, age(@first_used.get(payment.phone), payment.at)) is some(caps) {
+    used = @spending.spent(:phone_day(payment.phone, periods.day))
+    allowances.push(Allowance { rule: :new_phone_single, limit: caps.single, used: 0 })
+    allowances.push(Allowance { rule: :new_phone_daily, limit: caps.daily, used })
+  }
+
+  if caps_at(@policy.new_payee, age(@first_paid.get(payment.payee), payment.at)) is some(caps) {
+    used = @spending.spent(:payee_day(payment.payee, periods.day))
+    allowances.push(Allowance { rule: :new_payee_single, limit: caps.single, used: 0 })
+    allowances.push(Allowance { rule: :new_payee_daily, limit: caps.daily, used })
+  }
+
   decide(payment.amount, allowances)
 }
+
+fn age(known_since: Moment?, now: Moment) -> Duration { now - (known_since else now) }
 
 // Paying this many cents, at that time, from that phone and to that payee, would break no rule.
 spec fn Account.has_room(self, payment: Payment, cents: Int) -> Bool {
   now = payment.at
   periods = @policy.calendar.periods(now)
+  from_phone = @total_with(cents, :phone_day(payment.phone, periods.day))
+  to_payee = @total_with(cents, :payee_day(payment.payee, periods.day))
+
   not @stolen.has(payment.phone)
+    and fits_steps(@policy.new_phone, @first_used.get(payment.phone), now, cents, from_phone)
+    and fits_steps(@policy.new_payee, @first_paid.get(payment.payee), now, cents, to_payee)
     and cents <= @limits.single.amount(now).units
     and @total_with(cents, :day(periods.day)) <= @limits.daily.amount(now).units
     and @total_with(cents, :month(periods.month)) <= @limits.monthly.amount(now).units
     and if periods.night is some(night) {
       @total_with(cents, :night(night)) <= @limits.nightly.amount(now).units
     }
+}
+
+spec fn fits_steps(steps: [Step], since: Moment?, now: Moment, cents: Int, day_total: Int) -> Bool {
+  every step in steps {
+    is_outgrown = if since is some(first) { now - first >= step.until } else { step.until == 0s }
+    is_outgrown or (cents <= step.single.units and day_total <= step.daily.units)
+  }
 }
 
 spec fn Account.total_with(self, cents: Int, bucket: Bucket) -> Int {

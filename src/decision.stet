@@ -3,7 +3,13 @@ import ./basics { Amount, Money }
 import ./policy { Kind }
 
 // Where an allowance comes from. A stolen phone's is always zero.
-pub type Rule = stolen_phone | customer(Kind)
+pub type Rule =
+  | stolen_phone
+  | customer(Kind)
+  | new_phone_single
+  | new_phone_daily
+  | new_payee_single
+  | new_payee_daily
 
 // `used` can be above `limit`, as it is after a cut to less than was already paid.
 pub data Allowance { rule: Rule, limit: Money, used: Money }

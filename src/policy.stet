@@ -1,6 +1,8 @@
-// What the bank decides: the limits that a customer starts with, and how long increases wait.
+// What the bank decides: the limits that a customer starts with, how long increases wait, and
+// how new phones and payees earn trust.
 import ./basics { Money, Wait }
 import ./calendar { Calendar }
+import ./trust { Step }
 
 // The limits that a customer can change. `single` is for each payment by itself.
 pub type Kind = single | daily | nightly | monthly
@@ -18,4 +20,9 @@ pub fn PerKind.of(self, kind: Kind) -> edit T {
 
 pub data Terms { start: Money, wait: Wait }
 
-pub data Policy { calendar: Calendar, limits: PerKind<Terms> }
+pub data Policy {
+  calendar: Calendar,
+  limits: PerKind<Terms>,
+  new_phone: List<Step>,
+  new_payee: List<Step>,
+}

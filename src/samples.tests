@@ -7,6 +7,7 @@ import ./calendar { Calendar, Night }
 import ./limit { Request }
 import ./policy { Kind, PerKind, Policy, Terms }
 import ./spending { Payment }
+import ./trust { Step }
 
 // Reads a time such as "2027-01-07T12:00", at São Paulo's usual offset.
 pub fn local(text: Str) -> Moment { time.parse("{text}:00-03:00") else panic("not a time") }
@@ -22,6 +23,7 @@ fn on_the_hour(hour: Int) -> time.TimeOfDay {
   time.TimeOfDay.of(hour, 0, 0) else panic("not an hour")
 }
 
+// A policy that trusts every phone and payee at once.
 pub fn bank_policy() -> Policy {
   Policy {
     calendar: sao_paulo(),
@@ -31,6 +33,19 @@ pub fn bank_policy() -> Policy {
       nightly: Terms { start: 1000, wait: 48h },
       monthly: Terms { start: 20_000, wait: 24h },
     },
+    new_phone: [],
+    new_payee: [],
+  }
+}
+
+pub fn wary_policy() -> Policy {
+  Policy {
+    ..bank_policy(),
+    new_phone: [
+      Step { until: 24h, single: 200, daily: 1000 },
+      Step { until: 168h, single: 800, daily: 2000 },
+    ],
+    new_payee: [Step { until: 72h, single: 500, daily: 700 }],
   }
 }
 
