@@ -1,0 +1,72 @@
+import ./samples { asks, local, pays, wary_policy }
+
+const policy_json: Str = embed "../example/policy.json"
+
+const payment_json =
+  `{"type":"payment","at":"2027-01-07T15:00:00Z","amount":0.10,"phone":"mine","payee":"ana"}`
+
+fn policy_problem(from: Str, to: Str) -> Text {
+  _ = parse_policy(policy_json.replace(from, to)) catch e { return e.reason }
+  "none"
+}
+
+fn event_problem(from: Str, to: Str) -> Text {
+  _ = parse_history("\n{payment_json.replace(from, to)}") catch e { return e.reason }
+  "none"
+}
+
+test "a policy is read" {
+  policy = parse_policy(policy_json)
+  expect policy.calendar.night == wary_policy().calendar.night
+  expect policy.calendar.zone.name() == "America/Sao_Paulo"
+  expect policy.limits == wary_policy().limits
+  expect policy.new_phone == wary_policy().new_phone
+  expect policy.new_payee == wary_policy().new_payee
+}
+
+test "each kind of event is read, with blank lines, CR LF and other fields skipped" {
+  history = parse_history(
+    [
+      `{"type":"request","at":"2027-01-07T12:00:00-03:00","limit":"daily","amount":0,"phone":"mine"}`,
+      " ",
+      `{"id":7,"type":"cancellation","at":"2027-01-07T12:00:00-03:00","limit":"nightly"}`,
+      payment_json,
+      `{"type":"stolen","at":"2027-01-07T12:00:00-03:00","phone":"mine"}`,
+    ].join("\r\n")
+  )
+  expect history.line_numbers == [1, 3, 4, 5]
+  expect history.events == [
+    asks("2027-01-07T12:00", :daily, 0),
+    :cancellation(:nightly, local("2027-01-07T12:00")),
+    pays("2027-01-07T12:00", 0.10),
+    :stolen("mine", local("2027-01-07T12:00")),
+  ]
+}
+
+test "a bad policy is refused, with where and why" {
+  bad_wait = `"limits.nightly.wait": must be a length of time, such as 24h or 7d, and not negative`
+  expect policy_problem("48h", "-48h") == bad_wait
+  expect policy_problem("48h", "48") == bad_wait
+  expect policy_problem("06:00", "20:00") == `"night": must not begin and end at the same time`
+  expect policy_problem("Sao_Paulo", "Atlantis")
+    == `"time_zone": must be a zone's name, such as America/Sao_Paulo`
+  expect policy_problem("new_payee", "new_payees")
+    == "line 14: new_payees isn't allowed here. Did you mean new_payee?"
+  expect policy_problem("500.00", "0") == `"new_payee[0].single": must be at least 0.01`
+  expect policy_problem("3000.00", "-1") == `"limits.single.start": can't be negative`
+}
+
+test "a bad event is refused, and no amount is rounded" {
+  expect event_problem("0.10", "0.101")
+    == `line 2: "amount": must have at most 2 digits after the point`
+  expect event_problem("0.10", each("0", "-5")) == `line 2: "amount": must be at least 0.01`
+  expect event_problem("0.10", "1e30") == `line 2: "amount": is out of range`
+  expect event_problem("0.10", `1,"amount":2`) == `line 2: "amount": appears twice`
+  expect event_problem("00Z", "00")
+    == `line 2: "at": must be a date and time, such as 2026-01-02T03:04:05Z`
+  expect event_problem("mine", "") == `line 2: "phone": can't be empty`
+  expect event_problem("payee", "paye") == `line 2: "payee": is needed`
+  expect event_problem("payment", "refund")
+    == `line 2: "type": must be request, cancellation, payment or stolen`
+  expect event_problem("\}", "") == "line 2: must be JSON, but ends too soon"
+}
