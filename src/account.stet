@@ -37,6 +37,11 @@ pub type Account {
 }
   claim every kind: Kind { @limits.of(kind).wait == @policy.limits.of(kind).wait }
 
+  // Nothing that a stolen phone asked for is still on its way.
+  claim every kind: Kind, time: Moment {
+    if @limits.of(kind).pending(time) is some(request) { not @stolen.has(request.phone) }
+  }
+
 pub fn Account.new(take policy: Policy) -> Account {
   claim identical(result.policy, old policy) and result.last_event_at is none
   claim every kind: Kind, time: Moment {
@@ -174,7 +179,9 @@ spec fn Account.obeys(self, event: Event, was: Account, kind: Kind) -> Bool {
     :stolen(phone, at) if before.pending(at) is some(request) and request.phone == phone =>
       after.stays_at(in_force, at)
     else => every time: Moment {
-      after.amount(time) == before.amount(time) and after.pending(time) == before.pending(time)
+      if time >= event.at() {
+        after.amount(time) == before.amount(time) and after.pending(time) == before.pending(time)
+      }
     }
   }
 }

@@ -6,6 +6,17 @@ pub fn Account.allowance(self, kind: Kind, now: Moment) -> Allowance {
   claim fails == @is_past(now)
   claim if succeeds { result.limit == @limits.of(kind).amount(now) }
 
+  // What's shown as used is the total of the period that a payment made now would count in.
+  spec current = @policy.calendar.periods(now)
+  claim if succeeds {
+    match kind {
+      :daily => result.used == @spending.spent(:day(current.day))
+      :monthly => result.used == @spending.spent(:month(current.month))
+      :nightly if current.night is some(night) => result.used == @spending.spent(:night(night))
+      :nightly | :single => result.used == 0
+    }
+  }
+
   limit = @limit(kind, now)
   periods = @policy.calendar.periods(now)
   used: Money = match kind {
@@ -44,7 +55,6 @@ pub fn Account.check(self, payment: Payment) -> Decision {
   allowances.push(@allowance(:single, payment.at))
   allowances.push(@allowance(:daily, payment.at))
   if periods.night is not none { allowances.push(@allowance(:nightly, payment.at)) }
-
   allowances.push(@allowance(:monthly, payment.at))
 
   if caps_at(@policy.new_phone, age(@first_used.get(payment.phone), payment.at)) is some(caps) {

@@ -106,9 +106,9 @@ pub fn Limit.cancel(edit self, at: Moment) {
   @settle(at, :canceled(at))
 }
 
-// Drops the pending increase if it came from this phone.
+// Drops the pending increase if it came from this phone. One that has matured stays in force.
 pub fn Limit.void(edit self, phone: Phone, at: Moment) {
-  if @pending(at) is some(request) and request.phone == phone { @settle(at, :voided(at)) }
+  if @increase is some(request) and request.phone == phone { @settle(at, :voided(at)) }
 }
 
 // Makes the latest increase final: it stays if it has matured, and otherwise ends with this fate.

@@ -1,4 +1,8 @@
 // cooloff: replays a customer's history under a bank's policy, and answers a question about it.
+
+// No input may crash the program, so each sum and index here and in the library has to be proved.
+must only panic explicitly
+
 import cli
 import io
 import system
