@@ -28,3 +28,17 @@ The spec is a short brief. These are the choices that its owner should look at f
 - An increase is in force from the exact instant that its wait ends. A wait is elapsed time, so
   clock changes don't shorten it.
 - A cancellation with nothing pending does nothing.
+- Events at the same instant apply in the order listed, and times are kept to the microsecond.
+- A cut to less than is already used leaves zero, and doesn't undo any payment.
+- The night includes its first instant and not its last. By day, the nightly limit doesn't bind,
+  and `status` shows it unused.
+- If limits tie, the first in the order that `check` lists them binds.
+- Where trust steps overlap, the strictest amounts apply. An empty list means full trust at once. A
+  step can't be zero, since a payee that can't be paid would never earn trust.
+- A phone's daily step counts only payments from that phone, and a payee's only those to that payee.
+- A stolen phone stays stolen. A report may name a phone that hasn't been seen before.
+- Ids are compared byte for byte, so the bank has to use one id for each phone and payee. Two Pix
+  keys for one account would count as two new payees.
+- A limit may be zero, but a payment is at least 0.01. A fraction of a cent is refused.
+- Unknown fields are refused in the policy, and skipped in the history. One bad line in the history
+  means no answer at all.
