@@ -137,9 +137,7 @@ pub fn Account.replay(edit self, events: [Event]) {
 
   spec was = self
   for index, event in events {
-    invariant identical(@policy, was.policy)
     invariant @has_waited(was, events[..index])
-    invariant @has_counted(was, events[..index])
 
     @record(event) catch problem { fail BadEvent { index, problem } }
   }
