@@ -88,8 +88,8 @@ For every policy:
 - A payment may go if and only if its phone isn't stolen and it fits every limit and trust step.
   Any amount up to what the binding limit has left would go, and none above it.
 - A phone's or payee's trust never falls as it ages.
-- An event is refused only if it's out of order, or takes the total of all payments beyond 64 bits
-  of cents. A refused event changes nothing.
+- `record` fails only for an event that's out of order, or that takes the total of all payments
+  beyond 64 bits of cents. It then changes nothing.
 - No sum overflows, and no index is out of range, in this project's code.
 
 **Only tested:** which local day, night and month an instant falls in; that `replay` passes every
