@@ -32,6 +32,9 @@ The spec is a short brief. These are the choices that its owner should look at f
 - A cut to less than is already used leaves zero, and doesn't undo any payment.
 - The night includes its first instant and not its last. By day, the nightly limit doesn't bind,
   and `status` shows it unused.
+- Days, nights and months follow the local clock when it changes. A repeated hour renews nothing,
+  but if the night begins or ends within that hour, it does so both times.
+- An instant outside the local years 0 to 9999 counts as being at the nearer end of them.
 - If limits tie, the first in the order that `check` lists them binds.
 - Where trust steps overlap, the strictest amounts apply. An empty list means full trust at once. A
   step can't be zero, since a payee that can't be paid would never earn trust.
