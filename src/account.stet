@@ -3,7 +3,7 @@ part checking
 
 import ./basics { Money, Payee, Phone }
 import ./decision { Allowance, Decision, decide }
-import ./limit { Change, Limit, Request }
+import ./limit { Change, Limit, Request, lists_as_pending }
 import ./policy { Kind, PerKind, Policy, Terms }
 import ./spending { Bucket, Payment, Spending, falls_in }
 import ./trust { Step, caps_at }
@@ -73,6 +73,23 @@ pub fn Account.limit(self, kind: Kind, now: Moment) -> Money {
 
 // Returns every request to change a limit, in order, with what has become of it.
 pub fn Account.changes(self, kind: Kind, now: Moment) -> List<Change> {
+  spec limit = @limits.of(kind)
+
+  claim fails == @is_past(now)
+  claim if succeeds { lists_as_pending(result, limit.pending(now), limit.wait) }
+
+  // What's listed as pending really arrives, when its wait ends and no sooner.
+  claim if succeeds {
+    every change in result {
+      if change.fate is :pending(_) { limit.rises_from(limit.amount(now), change.request) }
+    }
+  }
+
+  // If nothing is listed as pending, then nothing arrives.
+  claim if succeeds and not result.any(change => change.fate is :pending(_)) {
+    limit.stays_at(limit.amount(now), now)
+  }
+
   if @is_past(now) { fail Problem.before_last_event }
   @limits.of(kind).changes(now)
 }

@@ -49,6 +49,7 @@ test "time can't go back" {
   var account = account_after([pays("2027-01-07T12:00", 10)])
   expect account.record(asks("2027-01-01T12:00", :daily, 9000)) fails :before_last_event
   expect account.limit(:daily, local("2027-01-07T11:59")) fails :before_last_event
+  expect account.changes(:daily, local("2027-01-07T11:59")) fails :before_last_event
   expect account.limit(:daily, local("2027-02-01T12:00")) == 5000
 }
 

@@ -21,6 +21,17 @@ pub data Change { request: Request, fate: Fate }
 // one entry in `log` that's marked as pending. The log is only for reports.
 pub type Limit { pub readonly wait: Wait, base: Money, increase: Request?, log: List<Change> }
   claim if @increase is some(request) { request.amount > @base }
+  claim lists_as_pending(@log, @increase, @wait)
+
+// This increase is marked as pending once, with the time that its wait ends, and nothing else is.
+pub spec fn lists_as_pending(changes: [Change], increase: Request?, wait: Wait) -> Bool {
+  changes.count(change => change.fate is :pending(_)) == Int(increase is not none)
+    and every change in changes {
+      if change.fate is :pending(due) {
+        increase == change.request and due == change.request.at + wait
+      }
+    }
+}
 
 pub fn Limit.new(amount: Money, wait: Wait) -> Limit {
   claim result.wait == wait
@@ -43,6 +54,8 @@ pub fn Limit.pending(self, now: Moment) -> Request? {
 
 // Returns every request so far, in order, with what has become of it.
 pub fn Limit.changes(self, now: Moment) -> List<Change> {
+  claim lists_as_pending(result, @pending(now), @wait)
+
   @log.map(change => match change.fate {
     :pending(due) if @has_matured(change.request, now) => Change { ..change, fate: :matured(due) }
     else => change
@@ -113,11 +126,15 @@ pub fn Limit.void(edit self, phone: Phone, at: Moment) {
 
 // Makes the latest increase final: it stays if it has matured, and otherwise ends with this fate.
 fn Limit.settle(edit self, at: Moment, if_pending: Fate) {
+  proved require if_pending is not :pending(_)
+  claim never panics
+
   request = @increase else return
   fate: Fate = if @has_matured(request, at) { :matured(request.at + @wait) } else { if_pending }
+  in_force = @amount(at)
   edit entry =
     @log.last_where(change => change.fate is :pending(_)) else panic("each increase is logged")
   entry.fate = fate
-  @base = @amount(at)
+  @base = in_force
   @increase = none
 }
