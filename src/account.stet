@@ -3,6 +3,7 @@ part checking
 
 import ./basics { Money, Payee, Phone }
 import ./decision { Allowance, Decision, decide }
+import ./history { is_in_order, standing, was_reported }
 import ./limit { Change, Limit, Request, lists_as_pending }
 import ./policy { Kind, PerKind, Policy, Terms }
 import ./spending { Bucket, Payment, Spending, falls_in }
@@ -34,6 +35,8 @@ pub type Account {
   stolen: Set<Phone> = Set(),
   first_used: Map<Phone, Moment> = Map(),
   first_paid: Map<Payee, Moment> = Map(),
+  // Every event that has been recorded. Only claims read it, so it takes no memory.
+  pub readonly history: ProofOnly<List<Event>> = proof_only([]),
 }
   claim every kind: Kind { @limits.of(kind).wait == @policy.limits.of(kind).wait }
 
@@ -42,8 +45,19 @@ pub type Account {
     if @limits.of(kind).pending(time) is some(request) { not @stolen.has(request.phone) }
   }
 
+  // Each field is what the policy and the whole history make it.
+  claim is_in_order(@history) and @last_event_at == @history.last().map(event => event.at())
+  claim every phone: Phone { @stolen.has(phone) == was_reported(@history, phone) }
+  claim every kind: Kind, time: Moment {
+    expected = standing(@policy.limits.of(kind), kind, @history, time)
+    (@last_event_at is some(last) and time < last)
+      or (@limits.of(kind).amount(time) == expected.amount
+        and @limits.of(kind).pending(time) == expected.pending)
+  }
+
 pub fn Account.new(take policy: Policy) -> Account {
   claim identical(result.policy, old policy) and result.last_event_at is none
+  claim result.history.is_empty()
   claim every kind: Kind, time: Moment {
     result.limits.of(kind).amount(time) == result.policy.limits.of(kind).start
   }
@@ -103,7 +117,10 @@ pub fn Account.record(edit self, event: Event) {
       or event is :payment(payment)
         and was.spending.total.units + payment.amount.units > Int.max_value())
   claim if fails { identical(self, was) }
-  claim if succeeds { @last_event_at == event.at() }
+  claim if succeeds {
+    @last_event_at == event.at() and @history == was.history + [event]
+  }
+
   claim identical(@policy, was.policy)
 
   // Whatever the event is, it raises no limit for a full wait.
@@ -133,19 +150,35 @@ pub fn Account.record(edit self, event: Event) {
   if @is_past(event.at()) { fail Problem.before_last_event }
 
   match event {
-    :request(kind, request) => @request(kind, request)
+    :request(kind, request) => {
+      _ = @first_used.get_or_insert(request.phone, request.at)
+      ask(edit @limits.of(kind), request, is_stolen: @stolen.has(request.phone))
+    }
     :cancellation(kind, at) => @limits.of(kind).cancel(at)
-    :payment(payment) => @pay(payment)
-    :stolen(phone, at) => @report_stolen(phone, at)
+    :payment(payment) => {
+      periods = @policy.calendar.periods(payment.at)
+      @spending.add(payment, periods) catch _ { fail Problem.total_too_large }
+      _ = @first_used.get_or_insert(payment.phone, payment.at)
+      _ = @first_paid.get_or_insert(payment.payee, payment.at)
+    }
+    :stolen(phone, at) => {
+      @stolen.add(phone)
+      void_increases(edit @limits, phone, at)
+    }
   }
 
   @last_event_at = event.at()
+  @history = proof_only(@history + [event])
 }
 
 // The event at this index couldn't be recorded. Those before it were.
 pub data BadEvent { index: Int, problem: Problem }
 
 pub fn Account.replay(edit self, events: [Event]) {
+  // Every event is recorded, in order, so the claims on Account cover all of them.
+  claim identical(@policy, old @policy)
+  claim if succeeds { @history == old @history + events }
+
   // No sequence of events makes an increase arrive before its full wait.
   claim if succeeds { @has_waited(old self, events) }
 
@@ -233,27 +266,14 @@ spec fn cents_in(bucket: Bucket, event: Event, policy: Policy) -> Int {
   if falls_in(bucket, payment, periods) { payment.amount.units } else { 0 }
 }
 
-fn Account.request(edit self, kind: Kind, request: Request) {
-  _ = @first_used.get_or_insert(request.phone, request.at)
-  edit limit = @limits.of(kind)
-  if @stolen.has(request.phone) and request.amount > limit.amount(request.at) {
-    return limit.refuse(request)
-  }
-
+fn ask(edit limit: Limit, request: Request, is_stolen: Bool) {
+  if is_stolen and request.amount > limit.amount(request.at) { return limit.refuse(request) }
   limit.request(request)
 }
 
-fn Account.pay(edit self, payment: Payment) {
-  periods = @policy.calendar.periods(payment.at)
-  @spending.add(payment, periods) catch _ { fail Problem.total_too_large }
-  _ = @first_used.get_or_insert(payment.phone, payment.at)
-  _ = @first_paid.get_or_insert(payment.payee, payment.at)
-}
-
-fn Account.report_stolen(edit self, phone: Phone, at: Moment) {
-  @stolen.add(phone)
-  @limits.single.void(phone, at)
-  @limits.daily.void(phone, at)
-  @limits.nightly.void(phone, at)
-  @limits.monthly.void(phone, at)
+fn void_increases(edit limits: PerKind<Limit>, phone: Phone, at: Moment) {
+  limits.single.void(phone, at)
+  limits.daily.void(phone, at)
+  limits.nightly.void(phone, at)
+  limits.monthly.void(phone, at)
 }
