@@ -3,10 +3,12 @@ part checking
 
 import ./basics { Money, Payee, Phone }
 import ./decision { Allowance, Decision, decide }
-import ./history { is_in_order, standing, was_reported }
+import ./history {
+  cents_in, cents_paid, first_payment_to, first_use_of, is_in_order, standing, was_reported,
+}
 import ./limit { Change, Limit, Request, lists_as_pending }
 import ./policy { Kind, PerKind, Policy, Terms }
-import ./spending { Bucket, Payment, Spending, falls_in }
+import ./spending { Bucket, Payment, Spending }
 import ./trust { Step, caps_at }
 
 pub type Event =
@@ -48,6 +50,13 @@ pub type Account {
   // Each field is what the policy and the whole history make it.
   claim is_in_order(@history) and @last_event_at == @history.last().map(event => event.at())
   claim every phone: Phone { @stolen.has(phone) == was_reported(@history, phone) }
+  claim every phone: Phone { @first_used.get(phone) == first_use_of(@history, phone) }
+  claim every payee: Payee { @first_paid.get(payee) == first_payment_to(@history, payee) }
+  claim @spending.total.units == cents_paid(@history)
+  claim every bucket: Bucket {
+    @spending.spent(bucket).units == @history.sum(event => cents_in(bucket, event, @policy))
+  }
+
   claim every kind: Kind, time: Moment {
     expected = standing(@policy.limits.of(kind), kind, @history, time)
     (@last_event_at is some(last) and time < last)
@@ -258,12 +267,6 @@ spec fn Account.dates_newcomers(self, event: Event, was: Account) -> Bool {
   }
 
   phones and payees
-}
-
-spec fn cents_in(bucket: Bucket, event: Event, policy: Policy) -> Int {
-  :payment(payment) = event else return 0
-  periods = policy.calendar.periods(payment.at)
-  if falls_in(bucket, payment, periods) { payment.amount.units } else { 0 }
 }
 
 fn ask(edit limit: Limit, request: Request, is_stolen: Bool) {

@@ -3,7 +3,8 @@
 import ./account { Event }
 import ./basics { Money, Payee, Phone }
 import ./limit { Request }
-import ./policy { Kind, Terms }
+import ./policy { Kind, Policy, Terms }
+import ./spending { Bucket, falls_in }
 
 pub spec fn is_in_order(events: [Event]) -> Bool {
   every later in 0..events.size {
@@ -13,6 +14,31 @@ pub spec fn is_in_order(events: [Event]) -> Bool {
 
 pub spec fn was_reported(events: [Event], phone: Phone) -> Bool {
   any event in events { event is :stolen(named, _) and named == phone }
+}
+
+pub spec fn first_use_of(events: [Event], phone: Phone) -> Moment? {
+  first = try events.first_where(event => match event {
+    :request(_, request) => request.phone == phone
+    :payment(payment) => payment.phone == phone
+    :cancellation(_, _) | :stolen(_, _) => false
+  })
+
+  first.at()
+}
+
+pub spec fn first_payment_to(events: [Event], payee: Payee) -> Moment? {
+  first = try events.first_where(event => event is :payment(payment) and payment.payee == payee)
+  first.at()
+}
+
+pub spec fn cents_paid(events: [Event]) -> Int {
+  events.sum(event => if event is :payment(payment) { payment.amount.units } else { 0 })
+}
+
+pub spec fn cents_in(bucket: Bucket, event: Event, policy: Policy) -> Int {
+  :payment(payment) = event else return 0
+  periods = policy.calendar.periods(payment.at)
+  if falls_in(bucket, payment, periods) { payment.amount.units } else { 0 }
 }
 
 // The amount of a limit that's in force, and the increase that's waiting.
