@@ -1,10 +1,11 @@
 // One customer's limits and spending, built up by recording their history in order.
-part checking
+part checking, promises
 
 import ./basics { Money, Payee, Phone }
 import ./decision { Allowance, Decision, decide }
 import ./history {
-  cents_in, cents_paid, first_payment_to, first_use_of, is_in_order, standing, was_reported,
+  Standing, cents_in, cents_paid, first_payment_to, first_use_of, is_in_order, standing,
+  was_reported,
 }
 import ./limit { Change, Limit, Request, lists_as_pending }
 import ./policy { Kind, PerKind, Policy, Terms }
@@ -90,6 +91,11 @@ fn Account.is_past(self, time: Moment) -> Bool { @last_event_at is some(last) an
 
 // Returns the amount of a limit that's in force.
 pub fn Account.limit(self, kind: Kind, now: Moment) -> Money {
+  claim fails == any event in @history { now < event.at() }
+  claim if succeeds {
+    result == standing(@policy.limits.of(kind), kind, @history, now).amount
+  }
+
   if @is_past(now) { fail Problem.before_last_event }
   @limits.of(kind).amount(now)
 }
