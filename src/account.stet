@@ -4,8 +4,8 @@ part checking, promises
 import ./basics { Money, Payee, Phone }
 import ./decision { Allowance, Decision, decide }
 import ./history {
-  Standing, cents_in, cents_paid, first_payment_to, first_use_of, is_in_order, standing,
-  was_reported,
+  Standing, can_be_recorded, cents_in, cents_paid, first_payment_to, first_use_of, is_in_order,
+  standing, was_reported,
 }
 import ./limit { Change, Limit, Request, lists_as_pending }
 import ./policy { Kind, PerKind, Policy, Terms }
@@ -131,6 +131,7 @@ pub fn Account.record(edit self, event: Event) {
     == (was.is_past(event.at())
       or event is :payment(payment)
         and was.spending.total.units + payment.amount.units > Int.max_value())
+  claim (fails :before_last_event) == was.is_past(event.at())
   claim if fails { identical(self, was) }
   claim if succeeds {
     @last_event_at == event.at() and @history == was.history + [event]
@@ -193,6 +194,15 @@ pub fn Account.replay(edit self, events: [Event]) {
   // Every event is recorded, in order, so the claims on Account cover all of them.
   claim identical(@policy, old @policy)
   claim if succeeds { @history == old @history + events }
+
+  // It takes every valid history. Otherwise it stops at the first bad event, and says what's wrong.
+  claim succeeds == can_be_recorded(old @history + events)
+  claim if fails bad {
+    0 <= bad.index < events.size
+      and @history == old @history + events[..bad.index]
+      and not can_be_recorded(@history + [events[bad.index]])
+      and (bad.problem == :before_last_event) == @is_past(events[bad.index].at())
+  }
 
   // No sequence of events makes an increase arrive before its full wait.
   claim if succeeds { @has_waited(old self, events) }

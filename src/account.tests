@@ -89,3 +89,16 @@ test "each request is listed with what became of it" {
   expect account.changes(:daily, due).last()?.fate == :matured(due)
   expect account.changes(:nightly, due).is_empty()
 }
+
+test "a replay that stops keeps the events before the bad one, and none after it" {
+  var account = account_after([])
+  events = [
+    asks("2027-01-07T12:00", :daily, 500),
+    pays("2027-01-07T11:00", 10),
+    asks("2027-01-07T13:00", :daily, 50),
+  ]
+  expect account.replay(events) fails BadEvent { index: 1, problem: :before_last_event }
+
+  allowance = account.allowance(:daily, local("2027-01-07T14:00"))
+  expect (allowance.limit, allowance.used) == (500, 0)
+}

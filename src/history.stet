@@ -12,6 +12,10 @@ pub spec fn is_in_order(events: [Event]) -> Bool {
   }
 }
 
+pub spec fn can_be_recorded(events: [Event]) -> Bool {
+  is_in_order(events) and cents_paid(events) <= Int.max_value()
+}
+
 pub spec fn was_reported(events: [Event], phone: Phone) -> Bool {
   any event in events { event is :stolen(named, _) and named == phone }
 }
