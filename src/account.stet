@@ -4,10 +4,10 @@ part checking, promises
 import ./basics { Money, Payee, Phone }
 import ./decision { Allowance, Decision, decide }
 import ./history {
-  Standing, can_be_recorded, cents_in, cents_paid, first_payment_to, first_use_of, is_in_order,
-  standing, was_reported,
+  Standing, a_bad_start_stays_bad, can_be_recorded, cents_in, cents_paid, fates, fates_after,
+  first_payment_to, first_use_of, is_in_order, standing, was_reported,
 }
-import ./limit { Change, Limit, Request, lists_as_pending }
+import ./limit { Change, Limit, Request, lists_as_pending, time_only_matures }
 import ./policy { Kind, PerKind, Policy, Terms }
 import ./spending { Bucket, Payment, Spending }
 import ./trust { Step, caps_at }
@@ -58,11 +58,8 @@ pub type Account {
     @spending.spent(bucket).units == @history.sum(event => cents_in(bucket, event, @policy))
   }
 
-  claim every kind: Kind, time: Moment {
-    expected = standing(@policy.limits.of(kind), kind, @history, time)
-    (@last_event_at is some(last) and time < last)
-      or (@limits.of(kind).amount(time) == expected.amount
-        and @limits.of(kind).pending(time) == expected.pending)
+  claim every kind: Kind {
+    follows(@limits.of(kind), @policy.limits.of(kind), kind, @history)
   }
 
 pub fn Account.new(take policy: Policy) -> Account {
@@ -105,6 +102,10 @@ pub fn Account.changes(self, kind: Kind, now: Moment) -> List<Change> {
   spec limit = @limits.of(kind)
 
   claim fails == @is_past(now)
+  claim if succeeds {
+    result == fates(@policy.limits.of(kind), kind, @history, now)
+  }
+
   claim if succeeds { lists_as_pending(result, limit.pending(now), limit.wait) }
 
   // What's listed as pending really arrives, when its wait ends and no sooner.
@@ -143,7 +144,7 @@ pub fn Account.record(edit self, event: Event) {
   claim every kind: Kind { @limits.of(kind).cools_off(was.limits.of(kind), event.at()) }
 
   claim if succeeds {
-    every kind: Kind { @obeys(event, was, kind) }
+    every kind: Kind { obeys(@limits.of(kind), event, was, kind) }
   }
 
   // Only payments use up a limit, and nothing gives any of it back.
@@ -183,6 +184,14 @@ pub fn Account.record(edit self, event: Event) {
     }
   }
 
+  // Each limit is taken by itself, which keeps this proof short.
+  prove every kind: Kind {
+    follows(@limits.of(kind), was.policy.limits.of(kind), kind, was.history + [event])
+  } by {
+    time_only_matures(was.limits.of(kind), event.at())
+    still_follows(@limits.of(kind), event, was, kind)
+  }
+
   @last_event_at = event.at()
   @history = proof_only(@history + [event])
 }
@@ -214,7 +223,12 @@ pub fn Account.replay(edit self, events: [Event]) {
   for index, event in events {
     invariant @has_waited(was, events[..index])
 
-    @record(event) catch problem { fail BadEvent { index, problem } }
+    @record(event) catch problem {
+      // Without these steps, the claim on when it fails takes much longer to prove.
+      prove was.history + events == (@history + [event]) + events[index + 1..]
+      proof a_bad_start_stays_bad(@history + [event], events[index + 1..])
+      fail BadEvent { index, problem }
+    }
   }
 }
 
@@ -239,9 +253,8 @@ spec fn Account.has_counted(self, was: Account, events: [Event]) -> Bool {
 }
 
 // Says what each event has to do to each limit.
-spec fn Account.obeys(self, event: Event, was: Account, kind: Kind) -> Bool {
+spec fn obeys(after: Limit, event: Event, was: Account, kind: Kind) -> Bool {
   before = was.limits.of(kind)
-  after = @limits.of(kind)
   in_force = before.amount(event.at())
   match event {
     :request(named, request) if named == kind and request.amount <= in_force =>
@@ -257,6 +270,29 @@ spec fn Account.obeys(self, event: Event, was: Account, kind: Kind) -> Bool {
       }
     }
   }
+}
+
+// From the last event on, the limit and its list of changes are what the history makes them.
+spec fn follows(limit: Limit, terms: Terms, kind: Kind, events: [Event]) -> Bool {
+  opaque
+  every time: Moment {
+    expected = standing(terms, kind, events, time)
+    (events.last() is some(last) and time < last.at())
+      or (limit.amount(time) == expected.amount
+        and limit.pending(time) == expected.pending
+        and limit.listing(time) == fates(terms, kind, events, time))
+  }
+}
+
+proof fn still_follows(after: Limit, event: Event, was: Account, kind: Kind) {
+  spec terms = was.policy.limits.of(kind)
+  spec listed = was.limits.of(kind).listing(event.at())
+
+  require not was.is_past(event.at()), after.wait == terms.wait
+  require obeys(after, event, was, kind)
+  require after.lists(fates_after(event, listed, terms, kind, was.history), event.at())
+
+  claim follows(after, terms, kind, was.history + [event])
 }
 
 // A phone is known from its first request or payment, and a payee from the first payment to it.

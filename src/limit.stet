@@ -2,6 +2,7 @@
 //
 // Nothing runs when a wait ends. Each question takes the time, and works out whether it has.
 import ./basics { Money, Phone, Wait }
+import ./history { ended, matured_by }
 
 pub data Request { at: Moment, amount: Money, phone: Phone }
 
@@ -35,6 +36,7 @@ pub spec fn lists_as_pending(changes: [Change], increase: Request?, wait: Wait) 
 
 pub fn Limit.new(amount: Money, wait: Wait) -> Limit {
   claim result.wait == wait
+  claim every time: Moment { result.listing(time).is_empty() }
   claim every time: Moment {
     result.amount(time) == amount and result.pending(time) is none
   }
@@ -54,12 +56,27 @@ pub fn Limit.pending(self, now: Moment) -> Request? {
 
 // Returns every request so far, in order, with what has become of it.
 pub fn Limit.changes(self, now: Moment) -> List<Change> {
+  claim result == @listing(now)
   claim lists_as_pending(result, @pending(now), @wait)
 
   @log.map(change => match change.fate {
     :pending(due) if @has_matured(change.request, now) => Change { ..change, fate: :matured(due) }
     else => change
   })
+}
+
+pub spec fn Limit.listing(self, now: Moment) -> [Change] { matured_by(@log, @wait, now) }
+
+// From `start` on, the list of changes is this one, except that what's pending in it matures.
+pub spec fn Limit.lists(self, changes: [Change], start: Moment) -> Bool {
+  every time: Moment {
+    if time >= start { @listing(time) == matured_by(changes, @wait, time) }
+  }
+}
+
+// Time alone changes nothing in the list, except that what's pending matures.
+pub proof fn time_only_matures(limit: Limit, start: Moment) {
+  claim limit.lists(limit.listing(start), start)
 }
 
 // This subtracts, because a difference of times is exact and a sum may be clamped.
@@ -97,6 +114,19 @@ pub fn Limit.request(edit self, request: Request) {
   claim if request.amount <= before { @stays_at(request.amount, request.at) }
   claim if request.amount > before { @rises_from(before, request) }
 
+  spec listed = (old self).listing(request.at)
+  claim if request.amount <= before {
+    @lists(ended(listed, :canceled(request.at)) + [Change { request, fate: :applied }], request.at)
+  }
+
+  claim if request.amount > before {
+    @lists(
+      ended(listed, :replaced(request.at))
+        + [Change { request, fate: :pending(request.at + @wait) }],
+      request.at,
+    )
+  }
+
   if request.amount > @amount(request.at) {
     @settle(request.at, :replaced(request.at))
     @increase = request
@@ -109,18 +139,28 @@ pub fn Limit.request(edit self, request: Request) {
 }
 
 // Notes a request in the log, and changes nothing else.
-pub fn Limit.refuse(edit self, request: Request) { @log.push(Change { request, fate: :refused }) }
+pub fn Limit.refuse(edit self, request: Request) {
+  claim @lists((old self).listing(request.at) + [Change { request, fate: :refused }], request.at)
+
+  @log.push(Change { request, fate: :refused })
+}
 
 // Drops the pending increase. One that has matured stays in force.
 pub fn Limit.cancel(edit self, at: Moment) {
   claim @cools_off(old self, at)
   claim @stays_at((old self).amount(at), at)
+  claim @lists(ended((old self).listing(at), :canceled(at)), at)
 
   @settle(at, :canceled(at))
 }
 
 // Drops the pending increase if it came from this phone. One that has matured stays in force.
 pub fn Limit.void(edit self, phone: Phone, at: Moment) {
+  spec listed = (old self).listing(at)
+  spec is_hit = (old self).pending(at) is some(waiting) and waiting.phone == phone
+
+  claim @lists(if is_hit { ended(listed, :voided(at)) } else { listed }, at)
+
   if @increase is some(request) and request.phone == phone { @settle(at, :voided(at)) }
 }
 
@@ -128,6 +168,7 @@ pub fn Limit.void(edit self, phone: Phone, at: Moment) {
 fn Limit.settle(edit self, at: Moment, if_pending: Fate) {
   proved require if_pending is not :pending(_)
   claim never panics
+  claim @log == ended((old self).listing(at), if_pending)
 
   request = @increase else return
   fate: Fate = if @has_matured(request, at) { :matured(request.at + @wait) } else { if_pending }
