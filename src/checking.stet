@@ -4,7 +4,9 @@ part of account
 // Returns a limit and how much of it is used. By day, the nightly one is that of the coming night.
 pub fn Account.allowance(self, kind: Kind, now: Moment) -> Allowance {
   claim fails == @is_past(now)
-  claim if succeeds { result.limit == @limits.of(kind).amount(now) }
+  claim if succeeds {
+    result.rule == :customer(kind) and result.limit == @limits.of(kind).amount(now)
+  }
 
   // What's shown as used is the total of the period that a payment made now would count in.
   spec current = @policy.calendar.periods(now)
@@ -45,6 +47,13 @@ pub fn Account.check(self, payment: Payment) -> Decision {
   }
 
   claim if succeeds and @stolen.has(payment.phone) { not result.may_go }
+
+  // The list has each rule that applies and no other, under its own name. The binding one is in it.
+  claim if succeeds {
+    every one: Allowance { result.allowances.has(one) == @applies(one, payment) }
+  }
+
+  claim if succeeds { result.binds_first_least() }
 
   periods = @policy.calendar.periods(payment.at)
   var allowances = List<Allowance>()
@@ -90,6 +99,31 @@ spec fn Account.has_room(self, payment: Payment, cents: Int) -> Bool {
     and if periods.night is some(night) {
       @total_with(cents, :night(night)) <= @limits.nightly.amount(now).units
     }
+}
+
+// This rule covers the payment, and has this limit and this much of it used.
+spec fn Account.applies(self, one: Allowance, payment: Payment) -> Bool {
+  now = payment.at
+  periods = @policy.calendar.periods(now)
+  phone_caps = caps_at(@policy.new_phone, age(@first_used.get(payment.phone), now))
+  payee_caps = caps_at(@policy.new_payee, age(@first_paid.get(payment.payee), now))
+  match one.rule {
+    :stolen_phone => @stolen.has(payment.phone) and one.limit == 0 and one.used == 0
+    :customer(kind) => one.limit == @limits.of(kind).amount(now) and match kind {
+      :single => one.used == 0
+      :daily => one.used == @spending.spent(:day(periods.day))
+      :nightly => periods.night is some(night) and one.used == @spending.spent(:night(night))
+      :monthly => one.used == @spending.spent(:month(periods.month))
+    }
+    :new_phone_single => phone_caps is some(caps) and one.limit == caps.single and one.used == 0
+    :new_phone_daily => phone_caps is some(caps)
+      and one.limit == caps.daily
+      and one.used == @spending.spent(:phone_day(payment.phone, periods.day))
+    :new_payee_single => payee_caps is some(caps) and one.limit == caps.single and one.used == 0
+    :new_payee_daily => payee_caps is some(caps)
+      and one.limit == caps.daily
+      and one.used == @spending.spent(:payee_day(payment.payee, periods.day))
+  }
 }
 
 spec fn fits_steps(steps: [Step], since: Moment?, now: Moment, cents: Int, day_total: Int) -> Bool {

@@ -23,11 +23,17 @@ pub fn Allowance.remaining(self) -> Money {
 // `binding` is the allowance that leaves the least, or the first of those if several tie.
 pub data Decision { may_go: Bool, binding: Allowance, allowances: List<Allowance> }
 
+pub spec fn Decision.binds_first_least(self) -> Bool {
+  @allowances.all(other => @binding.remaining() <= other.remaining())
+    and @allowances.first_where(one => one.remaining() == @binding.remaining()) == @binding
+}
+
 pub fn decide(amount: Amount, allowances: [Allowance]) -> Decision {
   require not allowances.is_empty()
 
   claim result.allowances == allowances and allowances.has(result.binding)
   claim every other in allowances { result.binding.remaining() <= other.remaining() }
+  claim result.binds_first_least()
   claim result.may_go == (amount <= result.binding.remaining())
   claim result.may_go
     == every one in allowances { one.used.units + amount.units <= one.limit.units }
