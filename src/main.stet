@@ -45,6 +45,15 @@ Check is cli.Cli {
 data Answer { text: Text, exit_code: u8 = 0 }
 
 fn load(policy_json: [u8], history_lines: [u8]) -> Account {
+  // The account has the policy that was read, and every event that was read and no others.
+  claim if succeeds {
+    input.parse_policy(policy_json) returns parsed and identical(result.policy, parsed)
+  }
+
+  claim if succeeds {
+    input.parse_history(history_lines) returns parsed and result.history == parsed.events
+  }
+
   policy = input.parse_policy(policy_json) catch e { fail Invalid { reason: "policy: {e.reason}" } }
   history = input.parse_history(history_lines) catch e {
     fail Invalid { reason: "history: {e.reason}" }
@@ -66,6 +75,14 @@ fn explain(problem: Problem) -> Str {
 }
 
 fn answer(account: Account, command: Command, now: Moment) -> Answer {
+  // A script that reads only the exit code gets the account's decision on that very payment.
+  claim if succeeds and command is :check(asked) {
+    Phone.of(asked.phone) is some(from)
+      and Payee.of(asked.payee) is some(to)
+      and account.check(Payment { at: now, amount: asked.amount, phone: from, payee: to }) returns decided
+      and result.exit_code == if decided.may_go { 0 } else { 1 }
+  }
+
   match command {
     :status => Answer { text: report.status(account, now) }
     :changes => Answer { text: report.changes(account, now) }
