@@ -70,3 +70,38 @@ test "a bad event is refused, and no amount is rounded" {
     == `line 2: "type": must be request, cancellation, payment or stolen`
   expect event_problem("\}", "") == "line 2: must be JSON, but ends too soon"
 }
+
+// Each value is already JSON.
+fn fields(event: Event) -> List<(Text, Text)> {
+  match event {
+    :request(kind, request) => [
+      ("type", `"request"`),
+      ("limit", json.encode(kind.name)),
+      ("amount", "{request.amount}"),
+      ("phone", json.encode(request.phone)),
+    ]
+    :cancellation(kind, _) => [("type", `"cancellation"`), ("limit", json.encode(kind.name))]
+    :payment(payment) => [
+      ("type", `"payment"`),
+      ("amount", "{payment.amount}"),
+      ("phone", json.encode(payment.phone)),
+      ("payee", json.encode(payment.payee)),
+    ]
+    :stolen(phone, _) => [("type", `"stolen"`), ("phone", json.encode(phone))]
+  }
+}
+
+fn event_line(event: Event, offset: time.Offset) -> Text {
+  at = time.Timestamp.of(event.at()).format_with_offset(offset)
+  members = fields(event).map(((name, value)) => "\"{name}\":{value}")
+  "\{\"at\":\"{at}\",{members.join(",")}\}"
+}
+
+test "every event reads back, to the cent and the microsecond" (
+  events: List<Event>,
+  offset: time.Offset,
+) {
+  // RFC 3339 can't write a time outside the years 0 to 9999.
+  written = events.filter(event => time.min_millis <= event.at().ms() <= time.max_millis)
+  expect parse_history(written.map(event => event_line(event, offset)).join("\n")).events == written
+}

@@ -79,7 +79,12 @@ fn answer(account: Account, command: Command, now: Moment) -> Answer {
   claim if succeeds and command is :check(asked) {
     Phone.of(asked.phone) is some(from)
       and Payee.of(asked.payee) is some(to)
-      and account.check(Payment { at: now, amount: asked.amount, phone: from, payee: to }) returns decided
+      and account.check(Payment {
+        at: now,
+        amount: asked.amount,
+        phone: from,
+        payee: to,
+      }) returns decided
       and result.exit_code == if decided.may_go { 0 } else { 1 }
   }
 
