@@ -78,24 +78,50 @@ fn try_to_pay(policy_json: Str, history_lines: Str, payment: Payment) -> Bool {
 
 ## What's proved
 
-For every policy:
-- No sequence of events raises a limit unless at least that much was asked for a full wait earlier.
-  An increase that's left alone arrives exactly when its wait ends.
-- Recording a decrease applies it at once, and leaves nothing pending for that limit.
-- Recording a stolen phone voids its pending increases and no others. From then on it can't raise a
-  limit, and `check` refuses its payments.
-- What's used of a limit is exactly the sum of the payments in its period.
+For every policy and every history, whether it's replayed or recorded one event at a time:
+
+**Limits** ([src/promises.stet](src/promises.stet) has the first three)
+- A limit is above its starting amount only if at least that much was asked for a full wait earlier,
+  by a phone that hadn't been reported, and nothing stopped it during that wait. A cancellation, a
+  cut, a report of that phone, or a new request from a phone that isn't stolen would stop it.
+- A cut lasts. The limit is above it again only by such an increase, asked for after the cut.
+- A cancellation lasts in the same way.
+- A decrease applies at once, and leaves nothing pending for that limit. An increase that's left
+  alone arrives exactly when its wait ends.
+- A report voids that phone's pending increases and no others. From then on it can't raise a limit,
+  and `check` refuses its payments.
+- `changes` lists every request in order, with what became of it, as
+  [src/history.stet](src/history.stet) defines that. It marks at most one for each limit as pending,
+  which is the one that will arrive. If it marks none, the limit stays as it is.
+
+**Payments**
+- What's used of a limit is exactly the sum of the history's payments in its period.
+- An instant's day, night and month are those of the local clock. As that clock runs, a day ends
+  only at midnight, a month only on a 1st, and one night runs unbroken from `from` to `until`.
 - A payment may go if and only if its phone isn't stolen and it fits every limit and trust step.
   Any amount up to what the binding limit has left would go, and none above it.
-- A phone's or payee's trust never falls as it ages.
-- `record` fails only for an event that's out of order, or that takes the total of all payments
-  beyond 64 bits of cents. It then changes nothing.
+- `check` lists each rule that applies, under its own name, and no other. The one that binds is the
+  first in that list of those that leave the least.
+- A phone's age counts from its first request or payment, and a payee's from the first payment to
+  it. Trust never falls with age.
+
+**Replaying**
+- `replay` records every event, in order. It and `record` fail only at an event that's out of order,
+  or that takes the total of all payments beyond 64 bits of cents. That event changes nothing, and
+  those before it stay recorded.
+- The command builds its account from the policy and all the events that its readers return. The
+  exit code that it chooses for `check` is the account's decision.
 - No sum overflows, and no index is out of range, in this project's code.
 
-**Only tested:** which local day, night and month an instant falls in; that `replay` passes every
-event to `record`; the name given to the binding limit; the list of what became of each request;
-and reading JSON and printing. Generated histories are compared with a plain model, and a script
-runs a million events through the built command.
+**Where the proofs stop.** They take a time zone's offsets as given, and rely on the claims of
+Stet's own libraries. They don't say which period an instant outside the years 0 to 9999 falls in.
+They also can't know that the history is complete, or that a caller records each payment before it
+checks the next.
 
-**Checked at run time:** that each increase has its entry in that list, and that a time zone's
-offset is less than a day.
+**Only tested:** reading JSON and the command's arguments; that `main` passes on the files, the time
+and the exit code; all printing, including the `pending` column that `status` takes from `changes`;
+the order in which `check` lists the rules; and the offsets of Brazil's four main time zones.
+Generated policies and histories are compared with a plain model, across São Paulo's last two clock
+changes, and a script runs a million events through the built command.
+
+**Checked at run time:** that a time zone's offset is less than a day, when a time is printed.
