@@ -2,8 +2,8 @@
 import tasks
 import server/scenarios { CommandResult, run_command }
 
-const policy_json: Str = embed "../example/policy.json"
-const history_lines: Str = embed "../example/history.jsonl"
+const policy_json: Str = embed "../../example/policy.json"
+const history_lines: Str = embed "../../example/history.jsonl"
 const tonight = "--at 2027-01-07T21:00:00-03:00"
 
 fn with_files(scene: fn()) {

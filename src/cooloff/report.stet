@@ -1,11 +1,8 @@
 // Words an account's answers for a person, with times on the bank's local clock.
+import cooloff { Account, Allowance, Decision, Fate, Kind, Rule }
 import time
 import unicode
 import zone { Zone }
-import ./account { Account }
-import ./decision { Allowance, Decision, Rule }
-import ./limit { Fate }
-import ./policy { Kind }
 
 // Each of the customer's limits, with what's used and what's pending.
 pub fn status(account: Account, now: Moment) -> Text {

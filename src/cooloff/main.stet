@@ -4,13 +4,10 @@
 must only panic explicitly
 
 import cli
+import cooloff { Account, Amount, Invalid, Payee, Payment, Phone, Problem }
 import io
 import system
-import ./account { Account, Problem }
-import ./basics { Amount, Payee, Phone }
-import ./input { Invalid }
 import ./report
-import ./spending { Payment }
 
 // Replays a customer's history of payment limits under a bank's policy.
 data Options {
@@ -47,15 +44,15 @@ data Answer { text: Text, exit_code: u8 = 0 }
 fn load(policy_json: [u8], history_lines: [u8]) -> Account {
   // The account has the policy that was read, and every event that was read and no others.
   claim if succeeds {
-    input.parse_policy(policy_json) returns parsed and identical(result.policy, parsed)
+    cooloff.parse_policy(policy_json) returns parsed and identical(result.policy, parsed)
   }
 
   claim if succeeds {
-    input.parse_history(history_lines) returns parsed and result.history == parsed.events
+    cooloff.parse_history(history_lines) returns parsed and result.history == parsed.events
   }
 
-  policy = input.parse_policy(policy_json) catch e { fail Invalid { reason: "policy: {e.reason}" } }
-  history = input.parse_history(history_lines) catch e {
+  policy = cooloff.parse_policy(policy_json) catch e { fail Invalid { reason: "policy: {e.reason}" } }
+  history = cooloff.parse_history(history_lines) catch e {
     fail Invalid { reason: "history: {e.reason}" }
   }
 

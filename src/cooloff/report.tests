@@ -1,4 +1,4 @@
-import ./samples { account_after, asks, local }
+import ../samples { account_after, asks, local }
 
 fn daily_row(account: Account, now: Moment) -> Text {
   status(account, now).lines()[2].words().list().join(" ")
