@@ -56,16 +56,15 @@ midnight) and `monthly` (a calendar month). A payment at night counts toward its
 
 ## The library
 
-Start at [src/account.stet](src/account.stet). The library reads no clock and no files.
+Add it to a Stet project with `stet add DIR bank/cooloff`, where DIR is this folder.
+[cooloff.stet](cooloff.stet) lists what you can use. The library reads no clock and no files.
 
 ```stet
-import ./account { Account }
-import ./input
-import ./spending { Payment }
+import bank/cooloff { Account, Payment }
 
 fn try_to_pay(policy_json: Str, history_lines: Str, payment: Payment) -> Bool {
-  var account = Account(input.parse_policy(policy_json))
-  account.replay(input.parse_history(history_lines).events)
+  var account = Account(cooloff.parse_policy(policy_json))
+  account.replay(cooloff.parse_history(history_lines).events)
 
   decision = account.check(payment)  // It also has `binding` and `allowances`.
   if decision.may_go { account.record(:payment(payment)) }

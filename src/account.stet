@@ -87,7 +87,7 @@ fn starting_limit(terms: Terms) -> Limit { Limit(terms.start, terms.wait) }
 fn Account.is_past(self, time: Moment) -> Bool { @last_event_at is some(last) and time < last }
 
 // Returns the amount of a limit that's in force.
-pub fn Account.limit(self, kind: Kind, now: Moment) -> Money {
+pub fn Account.limit(self, kind: Kind, now: Moment) -> Money fails Problem {
   claim fails == any event in @history { now < event.at() }
   claim if succeeds {
     result == standing(@policy.limits.of(kind), kind, @history, now).amount
@@ -98,7 +98,7 @@ pub fn Account.limit(self, kind: Kind, now: Moment) -> Money {
 }
 
 // Returns every request to change a limit, in order, with what has become of it.
-pub fn Account.changes(self, kind: Kind, now: Moment) -> List<Change> {
+pub fn Account.changes(self, kind: Kind, now: Moment) -> List<Change> fails Problem {
   spec limit = @limits.of(kind)
 
   claim fails == @is_past(now)
@@ -125,7 +125,7 @@ pub fn Account.changes(self, kind: Kind, now: Moment) -> List<Change> {
 }
 
 // Adds the next event of the history. Events at the same instant apply in the order given.
-pub fn Account.record(edit self, event: Event) {
+pub fn Account.record(edit self, event: Event) fails Problem {
   spec was = old self
 
   claim fails
@@ -199,7 +199,7 @@ pub fn Account.record(edit self, event: Event) {
 // The event at this index couldn't be recorded. Those before it were.
 pub data BadEvent { index: Int, problem: Problem }
 
-pub fn Account.replay(edit self, events: [Event]) {
+pub fn Account.replay(edit self, events: [Event]) fails BadEvent {
   // Every event is recorded, in order, so the claims on Account cover all of them.
   claim identical(@policy, old @policy)
   claim if succeeds { @history == old @history + events }

@@ -2,7 +2,7 @@
 part of account
 
 // Returns a limit and how much of it is used. By day, the nightly one is that of the coming night.
-pub fn Account.allowance(self, kind: Kind, now: Moment) -> Allowance {
+pub fn Account.allowance(self, kind: Kind, now: Moment) -> Allowance fails Problem {
   claim fails == @is_past(now)
   claim if succeeds {
     result.rule == :customer(kind) and result.limit == @limits.of(kind).amount(now)
@@ -33,7 +33,7 @@ pub fn Account.allowance(self, kind: Kind, now: Moment) -> Allowance {
 
 // Says whether a payment may go, and which limit binds. It reserves nothing, so record a payment
 // that goes before you check the next.
-pub fn Account.check(self, payment: Payment) -> Decision {
+pub fn Account.check(self, payment: Payment) -> Decision fails Problem {
   claim fails == @is_past(payment.at)
   claim if succeeds { result.may_go == @has_room(payment, payment.amount.units) }
 

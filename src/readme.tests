@@ -1,15 +1,13 @@
-// The library example from README.md, as it's written there.
-import ./account { Account }
-import ./input
+// The library example from README.md, as it's written there, but for the scope in its import.
+import cooloff { Account, Payment }
 import ./samples { local }
-import ./spending { Payment }
 
 const example_policy: Str = embed "../example/policy.json"
 const example_history: Str = embed "../example/history.jsonl"
 
 fn try_to_pay(policy_json: Str, history_lines: Str, payment: Payment) -> Bool {
-  var account = Account(input.parse_policy(policy_json))
-  account.replay(input.parse_history(history_lines).events)
+  var account = Account(cooloff.parse_policy(policy_json))
+  account.replay(cooloff.parse_history(history_lines).events)
 
   decision = account.check(payment)  // It also has `binding` and `allowances`.
   if decision.may_go { account.record(:payment(payment)) }

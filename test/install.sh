@@ -2,7 +2,7 @@
 # Adds the library to a new project, as a bank would, and runs a program that calls it.
 set -eu
 
-library=$(cd "$(dirname "$0")/.." && pwd)
+library=$PWD
 scratch=$(mktemp -d)
 trap 'rm -rf "$scratch"' EXIT
 cd "$scratch"

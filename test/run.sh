@@ -2,6 +2,10 @@
 # Runs the built program, $PROGRAM, on a history of a million events.
 set -eu
 
+scratch=$(mktemp -d)
+trap 'rm -rf "$scratch"' EXIT
+cd "$scratch"
+
 cat > policy.json <<'END'
 {
   "time_zone": "America/Sao_Paulo",

@@ -1,6 +1,6 @@
 // cooloff: replays a customer's history under a bank's policy, and answers a question about it.
 
-// No input may crash the program, so each sum and index here and in the library has to be proved.
+// No input may crash the program, so each sum and index here has to be proved.
 must only panic explicitly
 
 import cli
@@ -51,7 +51,10 @@ fn load(policy_json: [u8], history_lines: [u8]) -> Account {
     cooloff.parse_history(history_lines) returns parsed and result.history == parsed.events
   }
 
-  policy = cooloff.parse_policy(policy_json) catch e { fail Invalid { reason: "policy: {e.reason}" } }
+  policy = cooloff.parse_policy(policy_json) catch e {
+    fail Invalid { reason: "policy: {e.reason}" }
+  }
+
   history = cooloff.parse_history(history_lines) catch e {
     fail Invalid { reason: "history: {e.reason}" }
   }
