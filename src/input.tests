@@ -71,6 +71,12 @@ test "a bad event is refused, and no amount is rounded" {
   expect event_problem("\}", "") == "line 2: must be JSON, but ends too soon"
 }
 
+test "5.000 in quotes, which is five thousand in Brazil, isn't read as five" {
+  reason = "must be a number with at most 2 decimal places and no thousands separator"
+  expect event_problem("0.10", `"5.000"`) == "line 2: \"amount\": {reason}"
+  expect policy_problem("5000.00", `"5.000"`) == "\"limits.daily.start\": {reason}"
+}
+
 // Each value is already JSON.
 fn fields(event: Event) -> List<(Text, Text)> {
   match event {

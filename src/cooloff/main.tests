@@ -116,6 +116,14 @@ test "bad input gets no answer, and exits with 2" with scenarios {
   })
 }
 
+test "5.000, which is five thousand in Brazil, isn't checked as five" with scenarios {
+  with_files(() => {
+    expect cooloff("check 5.000 --phone moto --payee ana {tonight}") == refusal(
+      "AMOUNT: must be a number with at most 2 decimal places and no thousands separator (see --help)"
+    )
+  })
+}
+
 // Changes one byte of the input, or cuts the input off there.
 fn damage(text: Str, position: u16, new_byte: u8?) -> List<u8> {
   var bytes = copy text.bytes
