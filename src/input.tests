@@ -1,4 +1,5 @@
-import ./samples { asks, local, pays, wary_policy }
+import ./basics { Reais }
+import ./samples { Typed, asks, local, pays, wary_policy }
 
 const policy_json: Str = embed "../example/policy.json"
 
@@ -75,6 +76,43 @@ test "5.000 in quotes, which is five thousand in Brazil, isn't read as five" {
   reason = "must be a number with at most 2 decimal places and no thousands separator"
   expect event_problem("0.10", `"5.000"`) == "line 2: \"amount\": {reason}"
   expect policy_problem("5000.00", `"5.000"`) == "\"limits.daily.start\": {reason}"
+}
+
+type AmountField = start | step_single | step_daily | request | payment
+
+// Returns what this JSON is read as in that field, or none if it's refused.
+fn read_in(field: AmountField, value: Str) -> Reais? {
+  event_json = payment_json.replace("0.10", value).replace(`"payee":"ana"`, `"limit":"daily"`)
+  {
+    match field {
+      :start => parse_policy(policy_json.replace("3000.00", value)).limits.single.start
+      :step_single => parse_policy(policy_json.replace("500.00", value)).new_payee[0].single
+      :step_daily => parse_policy(policy_json.replace("700.00", value)).new_payee[0].daily
+      :request => amount_of(parse_event(event_json.replace("payment", "request")))
+      :payment => amount_of(parse_event(payment_json.replace("0.10", value)))
+    }
+  } catch _ {
+    none
+  }
+}
+
+fn amount_of(event: Event) -> Reais {
+  match event {
+    :request(_, request) => request.amount
+    :payment(payment) => payment.amount
+    :cancellation(_, _) | :stolen(_, _) => panic("it has no amount")
+  }
+}
+
+test "every field takes an amount as it was meant, or not at all" (typed: Typed) {
+  field = each(AmountField.all)
+  expect read_in(field, typed.plain()) == typed.reais()
+  expect read_in(field, json.quote(typed.plain())) == typed.reais()
+  expect read_in(field, json.quote(typed.brazilian()))
+    == if typed.brazilian() == typed.plain() { typed.reais() } else { none }
+
+  // A number without quotes means what JSON says, however many zeros it ends with.
+  expect read_in(field, "{typed.reais()}0") == typed.reais()
 }
 
 // Each value is already JSON.

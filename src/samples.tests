@@ -2,7 +2,7 @@
 import time
 import tzdata
 import ./account { Account, Event }
-import ./basics { Amount, Money, Payee, Phone }
+import ./basics { Amount, Money, Payee, Phone, Reais }
 import ./calendar { Calendar, Night }
 import ./limit { Request }
 import ./policy { Kind, PerKind, Policy, Terms }
@@ -61,4 +61,25 @@ pub fn asks(at: Str, kind: Kind, amount: Money, phone: Phone = "mine") -> Event 
 
 pub fn pays(at: Str, amount: Amount, phone: Phone = "mine", payee: Payee = "ana") -> Event {
   :payment(Payment { at: local(at), amount, phone, payee })
+}
+
+type Digits = Int where 1 <= it <= 999
+type Zeros = Int where 0 <= it <= 6
+type Cents = Int where 0 <= it <= 99
+
+// An amount that's often round, as those that people type are.
+pub data Typed { digits: Digits, zeros: Zeros, cents: Cents? }
+
+fn Typed.whole(self) -> Int { @digits * 10.pow(@zeros) }
+pub fn Typed.reais(self) -> Reais { Reais.units(@whole() * 100 + (@cents else 0)) }
+
+// As in 5000 or 5000.10.
+pub fn Typed.plain(self) -> Text {
+  if @cents is some(cents) { "{@whole()}.{cents.zero_pad(2)}" } else { "{@whole()}" }
+}
+
+// As in 5.000 or 5.000,10.
+pub fn Typed.brazilian(self) -> Text {
+  whole = @whole().with_commas().replace(",", ".")
+  if @cents is some(cents) { "{whole},{cents.zero_pad(2)}" } else { whole }
 }

@@ -1,6 +1,7 @@
 // These tests run the real main on a simulated machine.
 import tasks
 import server/scenarios { CommandResult, run_command }
+import ../samples { Typed }
 
 const policy_json: Str = embed "../../example/policy.json"
 const history_lines: Str = embed "../../example/history.jsonl"
@@ -121,6 +122,16 @@ test "5.000, which is five thousand in Brazil, isn't checked as five" with scena
     expect cooloff("check 5.000 --phone moto --payee ana {tonight}") == refusal(
       "AMOUNT: must be a number with at most 2 decimal places and no thousands separator (see --help)"
     )
+  })
+}
+
+test "the command takes an amount as it was meant, or not at all" (typed: Typed) with scenarios {
+  with_files(() => {
+    // Tonight, 250.10 is left.
+    expected: u8 = if typed.reais() <= 250.10 { 0 } else { 1 }
+    expect cooloff("check {typed.plain()} --phone moto --payee ana {tonight}").exit_code == expected
+    expect cooloff("check {typed.brazilian()} --phone moto --payee ana {tonight}").exit_code
+      == if typed.brazilian() == typed.plain() { expected } else { 2 }
   })
 }
 
