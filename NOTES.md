@@ -43,5 +43,7 @@ The spec is a short brief. These are the choices that its owner should look at f
 - Ids are compared byte for byte, so the bank has to use one id for each phone and payee. Two Pix
   keys for one account would count as two new payees.
 - A limit may be zero, but a payment is at least 0.01. A fraction of a cent is refused.
+- An amount in an argument or in quotes can't have three digits after the point, since in Brazil
+  5.000 is five thousand. A JSON number means what JSON says, so there 5.000 is five.
 - Unknown fields are refused in the policy, and skipped in the history. One bad line in the history
   means no answer at all.

@@ -18,6 +18,7 @@ import ./src/trust
 pub type Reais = basics.Reais
 pub type Money = basics.Money
 pub type Amount = basics.Amount
+pub type ReaisText = input.ReaisText
 pub type Wait = basics.Wait
 pub type Phone = basics.Phone
 pub type Payee = basics.Payee

@@ -3,7 +3,7 @@ import json { Json }
 import time
 import tzdata
 import ./account { Event }
-import ./basics { Amount, Money, Payee, Phone, Wait }
+import ./basics { Payee, Phone, Reais, Wait }
 import ./calendar { Calendar, Night }
 import ./limit { Request }
 import ./policy { Kind, PerKind, Policy, Terms }
@@ -25,8 +25,39 @@ WaitText is FromText {
   }
 }
 
-data TermsJson { start: Money, wait: WaitText }
-data StepJson { until: WaitText, single: Amount, daily: Amount }
+// An amount that's given as text, in quotes or as an argument.
+pub data ReaisText { reais: Reais }
+
+pub ReaisText is Shown {
+  fn text(self) -> Text { "{@reais}" }
+}
+
+pub ReaisText is FromText {
+  misfit = "must be a number with at most 2 decimal places and no thousands separator"
+  fn read(text: Str) -> ReaisText? {
+    // In Brazil 5.000 is five thousand, so to read it as 5.00 would let too much through.
+    (_, fraction) = text.cut('.')
+    if fraction is some(digits) and digits.size == 3 and digits.to_u64() is not none { return none }
+    ReaisText { reais: try Reais.read(text) }
+  }
+}
+
+type ReaisJson = number(Reais) | text(ReaisText)
+
+ReaisJson is Json { tag = :untagged }
+
+fn ReaisJson.reais(self) -> Reais {
+  match self {
+    :number(reais) => reais
+    :text(text) => text.reais
+  }
+}
+
+type MoneyJson = ReaisJson where it.reais() >= 0, "can't be negative"
+type AmountJson = ReaisJson where it.reais() > 0, "must be at least 0.01"
+
+data TermsJson { start: MoneyJson, wait: WaitText }
+data StepJson { until: WaitText, single: AmountJson, daily: AmountJson }
 
 // No field has a default, so that a protection can't be left out by accident.
 data PolicyJson is Json {
@@ -37,8 +68,11 @@ data PolicyJson is Json {
   new_payee: List<StepJson>,
 }
 
-fn TermsJson.terms(self) -> Terms { Terms { start: @start, wait: @wait.wait } }
-fn StepJson.step(self) -> Step { Step { until: @until.wait, single: @single, daily: @daily } }
+fn TermsJson.terms(self) -> Terms { Terms { start: @start.reais(), wait: @wait.wait } }
+
+fn StepJson.step(self) -> Step {
+  Step { until: @until.wait, single: @single.reais(), daily: @daily.reais() }
+}
 
 pub fn parse_policy(source: [u8]) -> Policy {
   given = json.decode_strict<PolicyJson>(source) catch e { fail Invalid { reason: "{e}" } }
@@ -58,9 +92,9 @@ pub fn parse_policy(source: [u8]) -> Policy {
   }
 }
 
-data RequestJson { at: Moment, limit: Kind, amount: Money, phone: Phone }
+data RequestJson { at: Moment, limit: Kind, amount: MoneyJson, phone: Phone }
 data CancellationJson { at: Moment, limit: Kind }
-data PaymentJson { at: Moment, amount: Amount, phone: Phone, payee: Payee }
+data PaymentJson { at: Moment, amount: AmountJson, phone: Phone, payee: Payee }
 data StolenJson { at: Moment, phone: Phone }
 
 type EventJson =
@@ -80,10 +114,10 @@ pub fn parse_event(line: [u8]) -> Event {
 
   match given {
     :request(RequestJson { at, limit, amount, phone }) =>
-      :request(limit, Request { at, amount, phone })
+      :request(limit, Request { at, amount: amount.reais(), phone })
     :cancellation(CancellationJson { at, limit }) => :cancellation(limit, at)
     :payment(PaymentJson { at, amount, phone, payee }) =>
-      :payment(Payment { at, amount, phone, payee })
+      :payment(Payment { at, amount: amount.reais(), phone, payee })
     :stolen(StolenJson { at, phone }) => :stolen(phone, at)
   }
 }

@@ -4,7 +4,7 @@
 must only panic explicitly
 
 import cli
-import cooloff { Account, Amount, Invalid, Payee, Payment, Phone, Problem }
+import cooloff { Account, Invalid, Payee, Payment, Phone, Problem, ReaisText }
 import io
 import system
 import ./report
@@ -22,10 +22,12 @@ type Command =
   | changes       // list every request, and what became of it
   | check(Check)  // say whether a payment may go, and exit with 1 if not
 
+type AmountText = ReaisText where it.reais > 0, "must be at least 0.01"
+
 data Check {
-  amount: Amount,  // in reais, such as 250.10
-  phone: Text,     // the phone that it's from
-  payee: Text,     // who it's for
+  amount: AmountText,  // in reais, such as 250.10
+  phone: Text,         // the phone that it's from
+  payee: Text,         // who it's for
 }
 
 Options is cli.Cli {
@@ -81,7 +83,7 @@ fn answer(account: Account, command: Command, now: Moment) -> Answer {
       and Payee.of(asked.payee) is some(to)
       and account.check(Payment {
         at: now,
-        amount: asked.amount,
+        amount: asked.amount.reais,
         phone: from,
         payee: to,
       }) returns decided
@@ -94,7 +96,7 @@ fn answer(account: Account, command: Command, now: Moment) -> Answer {
     :check(check) => {
       phone = Phone.of(check.phone) else fail Invalid { reason: "--phone can't be empty" }
       payee = Payee.of(check.payee) else fail Invalid { reason: "--payee can't be empty" }
-      decision = account.check(Payment { at: now, amount: check.amount, phone, payee })
+      decision = account.check(Payment { at: now, amount: check.amount.reais, phone, payee })
       Answer { text: report.verdict(decision), exit_code: if decision.may_go { 0 } else { 1 } }
     }
   }

@@ -120,7 +120,7 @@ test "bad input gets no answer, and exits with 2" with scenarios {
 test "5.000, which is five thousand in Brazil, isn't checked as five" with scenarios {
   with_files(() => {
     expect cooloff("check 5.000 --phone moto --payee ana {tonight}") == refusal(
-      "AMOUNT: must be a number with at most 2 decimal places and no thousands separator (see --help)"
+      "AMOUNT must be a number with at most 2 decimal places and no thousands separator (see --help)"
     )
   })
 }
@@ -151,7 +151,8 @@ test "damaged input never causes a panic" (position: u16, new_byte: u8?, in_poli
   }
 
   now = account.last_event_at else Moment.epoch()
-  for command in [Command.status, :changes, :check(Check { amount: 1, phone: "a", payee: "b" })] {
+  check = Check { amount: ReaisText { reais: 1 }, phone: "a", payee: "b" }
+  for command in [Command.status, :changes, :check(check)] {
     expect not answer(account, command, now).text.is_empty()
   }
 }
