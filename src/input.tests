@@ -135,10 +135,13 @@ fn fields(event: Event) -> List<(Text, Text)> {
   }
 }
 
+fn object_json(members: [(Text, Text)]) -> Text {
+  "\{{members.map(((name, value)) => "\"{name}\":{value}").join(",")}\}"
+}
+
 fn event_line(event: Event, offset: time.Offset) -> Text {
   at = time.Timestamp.of(event.at()).format_with_offset(offset)
-  members = fields(event).map(((name, value)) => "\"{name}\":{value}")
-  "\{\"at\":\"{at}\",{members.join(",")}\}"
+  object_json([("at", json.quote(at))] + fields(event))
 }
 
 test "every event reads back, to the cent and the microsecond" (
@@ -148,4 +151,37 @@ test "every event reads back, to the cent and the microsecond" (
   // RFC 3339 can't write a time outside the years 0 to 9999.
   written = events.filter(event => time.min_millis <= event.at().ms() <= time.max_millis)
   expect parse_history(written.map(event => event_line(event, offset)).join("\n")).events == written
+}
+
+fn terms_json(terms: Terms) -> Text {
+  json.object().put("start", terms.start).put("wait", time.format_duration(terms.wait)).finish()
+}
+
+fn steps_json(steps: [Step]) -> Text {
+  items = steps.map(
+    step => json.object()
+      .put("until", time.format_duration(step.until))
+      .put("single", step.single)
+      .put("daily", step.daily)
+      .finish()
+  )
+  "[{items.join(",")}]"
+}
+
+test "every policy reads back, with each amount and wait in its own place" (
+  night: Night,
+  limits: PerKind<Terms>,
+  new_phone: List<Step>,
+  new_payee: List<Step>,
+) {
+  policy = parse_policy(object_json([
+    ("time_zone", `"America/Manaus"`),
+    ("night", object_json([("from", "\"{night.from}\""), ("until", "\"{night.until}\"")])),
+    ("limits", object_json(Kind.all.map(kind => (Text(kind.name), terms_json(limits.of(kind)))))),
+    ("new_phone", steps_json(new_phone)),
+    ("new_payee", steps_json(new_payee)),
+  ]))
+  expect policy.calendar.zone.name() == "America/Manaus" and policy.calendar.night == night
+  expect policy.limits == limits
+  expect policy.new_phone == new_phone and policy.new_payee == new_payee
 }
