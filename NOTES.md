@@ -2,15 +2,30 @@
 
 ## Open questions
 The spec is a short brief. These are the choices that its owner should look at first.
+- **Can the policy change?** A whole history is replayed under the one policy that's given. So if
+  the bank shortens a wait from 48h to 24h, a thief's increase that was voided after 30 hours now
+  counts as matured, and is in force. The alternative is to keep each policy with its start date.
 - **Is a payment in the history a fact or an attempt?** Taken as a fact: it counts in full, even if
   it broke a limit or came from a stolen phone. Leave refused attempts out of the history.
 - **May a phone that was reported stolen still cut a limit?** Yes, since the spec makes no exception
-  for decreases. A thief can annoy the customer that way, but can't move money.
+  for decreases. A thief can't move money that way, but can hold every limit at zero for good, since
+  each cut, or request for the same amount, cancels the customer's increase. A cancellation names no
+  phone, so it can do that too. The alternative is to refuse all that a stolen phone asks for.
+- **What if a report comes late?** Like any event, it's refused if it's dated before the last one.
+  The command then gives no answer, but an account in a caller's memory goes on trusting that phone
+  until the report is recorded at a later time. One event that's dated in the future by mistake
+  blocks every answer until then. The alternative is to apply a late report when it arrives.
 - **Should a report also undo an increase that has matured?** It doesn't, since the spec voids only
   pending requests. That includes one that matures at the very instant of the report.
 - **What earns trust?** Time alone, counted from a phone's first request or payment, and from the
   first payment to a payee. So the customer's first phone starts as new too, and a payee keeps its
-  age even if the phone that first paid it is later reported stolen.
+  age even if the phone that first paid it is reported stolen. One cent, or for a phone one request,
+  starts the clock, so a patient thief can earn full trust. The alternative is to ask for some
+  amount of use as well, and to give a stolen phone's payments no credit.
+- **Should a night pause when the clocks go back?** It follows the local clock. If it begins at
+  23:30 and the hour from 23:00 is repeated, the nightly limit is off for 30 minutes, and a payment
+  then is held only to the other limits. Brazil has no summer time today. The alternative is a night
+  that runs on from the first time that it begins.
 
 ## What must always hold
 1. Whatever I'm pressured into asking for, no limit of mine rises before its full wait is over.
@@ -34,7 +49,9 @@ The spec is a short brief. These are the choices that its owner should look at f
   and `status` shows it unused.
 - Days, nights and months follow the local clock when it changes. A repeated hour renews nothing,
   but if the night begins or ends within that hour, it does so both times.
-- An instant outside the local years 0 to 9999 counts as being at the nearer end of them.
+- An instant outside the local years 0 to 9999 counts as being at the nearer end of them. A time
+  that's past 9999 only in UTC is printed as the last instant of 9999 in UTC.
+- If an option is given twice, the last one counts. `--help` exits with 0, even after `check`.
 - If limits tie, the first in the order that `check` lists them binds.
 - Where trust steps overlap, the strictest amounts apply. An empty list means full trust at once. A
   step can't be zero, since a payee that can't be paid would never earn trust.

@@ -29,9 +29,10 @@ new-phone-single    800.00    0.00    800.00
 new-phone-daily    2000.00  349.90   1650.10
 ```
 
-`changes`, in place of `status`, lists every request and what became of it. `--at` is the present
-if you leave it out, and can't be earlier than the last event. The exit code is 0 for an answer, 1
-if a payment may not go, and 2 for bad input.
+`changes`, in place of `status`, lists every request and what became of it. `--at` is the present if
+you leave it out, and can't be earlier than the last event. The exit code is 0 for an answer, 1 if a
+payment may not go, and 2 for bad input. Write amounts as `5000` or `5000.10`, with no thousands
+separator.
 
 **The policy** is JSON, like [example/policy.json](example/policy.json). Every field is required.
 
@@ -96,7 +97,8 @@ For every policy and every history, whether it's replayed or recorded one event 
 **Payments**
 - What's used of a limit is exactly the sum of the history's payments in its period.
 - An instant's day, night and month are those of the local clock. As that clock runs, a day ends
-  only at midnight, a month only on a 1st, and one night runs unbroken from `from` to `until`.
+  only at midnight, a month only on a 1st, and one night runs unbroken from `from` to `until`. If
+  the clocks are set back to before `from`, the night pauses until they reach it again.
 - A payment may go if and only if its phone isn't stolen and it fits every limit and trust step.
   Any amount up to what the binding limit has left would go, and none above it.
 - `check` lists each rule that applies, under its own name, and no other. The one that binds is the
@@ -115,12 +117,14 @@ For every policy and every history, whether it's replayed or recorded one event 
 **Where the proofs stop.** They take a time zone's offsets as given, and rely on the claims of
 Stet's own libraries. They don't say which period an instant outside the years 0 to 9999 falls in.
 They also can't know that the history is complete, or that a caller records each payment before it
-checks the next.
+checks the next. They're about one policy: replaying under another can change what became of a
+request, and even bring back an increase that was stopped.
 
-**Only tested:** reading JSON and the command's arguments; that `main` passes on the files, the time
-and the exit code; all printing, including the `pending` column that `status` takes from `changes`;
-the order in which `check` lists the rules; and the offsets of Brazil's four main time zones.
-Generated policies and histories are compared with a plain model, across São Paulo's last two clock
-changes, and a script runs a million events through the built command.
+**Only tested:** reading JSON and the command's arguments, including amounts; that `main` passes on
+the files, the time and the exit code; all printing, including the `pending` column that `status`
+takes from `changes`; the order in which `check` lists the rules; and the offsets of Brazil's four
+main time zones. Generated policies and histories are compared with a plain model, across São
+Paulo's last two clock changes. One script runs a million events through the built command, and
+another adds the library to a new project and calls it.
 
 **Checked at run time:** that a time zone's offset is less than a day, when a time is printed.

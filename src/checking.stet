@@ -1,7 +1,7 @@
 // How much of each limit is left, and whether a payment may go.
 part of account
 
-// Returns a limit and how much of it is used. By day, the nightly one is that of the coming night.
+// Returns a limit and how much of it is used. By day, none of the nightly one is.
 pub fn Account.allowance(self, kind: Kind, now: Moment) -> Allowance fails Problem {
   claim fails == @is_past(now)
   claim if succeeds {
